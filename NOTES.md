@@ -1,0 +1,19 @@
+# Notes
+
+## Open questions
+- **What is the switch's real layout?** SPEC.md calls it made-up and doesn't give it, so this
+  project defines one.
+- **Should calls beyond the end of a batch be billed?** Calls after the trailer, or after a second
+  header, may be left over from an older file and already billed. So they are reported as one
+  damaged range, which the loader can pass in again as a batch of its own.
+- **Who removes repeated calls?** We assume the loader does, since only it sees other batches. A
+  record that appears twice is returned twice, with its sequence number.
+
+## Rules that must always hold
+1. Every byte belongs to exactly one record, header, trailer, padding run or damaged range.
+2. After damage, reading resumes only at a record whose required fields all validate.
+3. A missing duration is never filled in, even when the trailer implies it. A call is billed only
+   for the duration that is written in its own record.
+4. Damage to one record never holds up an intact call elsewhere in the batch.
+5. The totals are said to agree only if the calls returned add up to the trailer's count and seconds.
+6. No batch, however damaged, crashes or hangs the loader.
