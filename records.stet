@@ -1,0 +1,165 @@
+// Reads one record and validates its fields. README.md has the layout.
+
+import ./ber { Reader }
+import ./packed { LocalTime, PhoneNumber, Seconds }
+
+// The parts of the layout. No two share a tag, so one can't pass for another after a bad length.
+// A record's tag begins with E, which isn't a digit, so no number that's dialed can spell a record.
+pub table Element | tag: u8 | title: Str {
+  header          | 0xE1    | "header"
+  switch_id       | 0x80    | "switch id"
+  batch_number    | 0x81    | "batch number"
+  call            | 0xE2    | "call record"
+  sequence        | 0x82    | "sequence number"
+  parties         | 0xA3    | "parties group"
+  calling         | 0x84    | "calling number"
+  called          | 0x85    | "called number"
+  timing          | 0xA6    | "timing group"
+  start_time      | 0x87    | "start time"
+  duration        | 0x88    | "duration"
+  release_cause   | 0x89    | "release cause"
+  trailer         | 0xE3    | "trailer"
+  call_count      | 0x8A    | "call count"
+  total_seconds   | 0x8B    | "total seconds"
+  vendor_field    | 0x90    | "vendor field"
+}
+
+const last_vendor_tag: u8 = 0x9E
+
+// Why some bytes couldn't be billed from.
+pub type Problem =
+  | not_a_record
+  // The element's length is malformed, or runs past the batch or the element that holds it.
+  | bad_length(Element)
+  // The element doesn't end after its last field.
+  | bad_end(Element)
+  | missing(Element)
+  | invalid(Element)
+
+Problem is Shown {
+  fn text(self) -> Text {
+    match self {
+      :not_a_record => "not the start of a record"
+      :bad_length(element) => "the {element.title} has a bad length or is cut short"
+      :bad_end(element) => "the {element.title} doesn't end where it should"
+      :missing(element) => "the {element.title} is missing"
+      :invalid(element) => "the {element.title} is invalid"
+    }
+  }
+}
+
+pub data Header { switch_id: Int, batch_number: Int }
+
+// Why a call ended, as a code from 1 to 127. It's optional, so a bad one doesn't hold up the call.
+pub type ReleaseCause = absent | code(u8) | unreadable
+
+pub data Call {
+  sequence: Int,
+  calling: PhoneNumber,
+  called: PhoneNumber,
+  start_time: LocalTime,
+  seconds: Seconds,
+  release_cause: ReleaseCause,
+}
+
+// A number of calls, and the sum of their durations.
+pub data Totals { calls: Int, seconds: Int }
+
+pub type Record = header(Header) | call(Call) | trailer(Totals)
+
+// Returns the record that begins at `start` and where it ends, if its required fields all validate.
+pub fn parse(batch: [u8], start: Size) -> (Record, Size) fails Problem {
+  require start < batch.size
+
+  var reader = Reader.new(batch, start)
+  record: Record = if reader.has_next(Element.call.tag) {
+    :call(read_call(edit reader))
+  } else if reader.has_next(Element.header.tag) {
+    :header(read_header(edit reader))
+  } else if reader.has_next(Element.trailer.tag) {
+    :trailer(read_trailer(edit reader))
+  } else {
+    fail :not_a_record
+  }
+
+  (record, reader.at)
+}
+
+fn read_header(edit reader: Reader) -> Header fails Problem {
+  var fields = enter(reader, :header)
+  switch_id = read_natural(edit fields, :switch_id)
+  batch_number = read_natural(edit fields, :batch_number)
+  skip_vendor_fields(edit fields)
+  leave(edit reader, fields, :header)
+  Header { switch_id, batch_number }
+}
+
+fn read_trailer(edit reader: Reader) -> Totals fails Problem {
+  var fields = enter(reader, :trailer)
+  calls = read_natural(edit fields, :call_count)
+  seconds = read_natural(edit fields, :total_seconds)
+  skip_vendor_fields(edit fields)
+  leave(edit reader, fields, :trailer)
+  Totals { calls, seconds }
+}
+
+fn read_call(edit reader: Reader) -> Call fails Problem {
+  var fields = enter(reader, :call)
+  sequence = read_natural(edit fields, :sequence)
+  (calling, called) = read_parties(edit fields)
+  (start_time, seconds) = read_timing(edit fields)
+  release_cause = read_release_cause(edit fields)
+  skip_vendor_fields(edit fields)
+  leave(edit reader, fields, :call)
+  Call { sequence, calling, called, start_time, seconds, release_cause }
+}
+
+fn read_parties(edit reader: Reader) -> (PhoneNumber, PhoneNumber) fails Problem {
+  var fields = enter(reader, :parties)
+  calling = packed.phone_number(read_field(edit fields, :calling)) else fail :invalid(:calling)
+  called = packed.phone_number(read_field(edit fields, :called)) else fail :invalid(:called)
+  leave(edit reader, fields, :parties)
+  (calling, called)
+}
+
+fn read_timing(edit reader: Reader) -> (LocalTime, Seconds) fails Problem {
+  var fields = enter(reader, :timing)
+  start = packed.local_time(read_field(edit fields, :start_time)) else fail :invalid(:start_time)
+  seconds = packed.duration(read_field(edit fields, :duration)) else fail :invalid(:duration)
+  leave(edit reader, fields, :timing)
+  (start, seconds)
+}
+
+fn read_release_cause(edit reader: Reader) -> ReleaseCause fails Problem {
+  if not reader.has_next(Element.release_cause.tag) { return :absent }
+  code = ber.natural(read_field(edit reader, :release_cause)) else return :unreadable
+  if 1 <= code <= 127 { :code(u8(code)) } else { :unreadable }
+}
+
+// Each tag comes at most once, so trying a position takes a bounded time, whatever follows it. That
+// keeps a search through damage linear.
+fn skip_vendor_fields(edit reader: Reader) fails Problem {
+  for tag in Element.vendor_field.tag..=last_vendor_tag {
+    if reader.has_next(tag) { _ = reader.primitive() else fail :bad_length(:vendor_field) }
+  }
+}
+
+fn read_natural(edit reader: Reader, element: Element) -> Int fails Problem {
+  ber.natural(read_field(edit reader, element)) else fail :invalid(element)
+}
+
+fn read_field(edit reader: Reader, element: Element) -> [u8] fails Problem {
+  if not reader.has_next(element.tag) { fail :missing(element) }
+  reader.primitive() else fail :bad_length(element)
+}
+
+fn enter(reader: Reader, element: Element) -> Reader fails Problem {
+  if not reader.has_next(element.tag) { fail :missing(element) }
+  reader.enter() else fail :bad_length(element)
+}
+
+fn leave(edit reader: Reader, fields: Reader, element: Element) fails Problem {
+  require fields.limit <= reader.limit
+
+  if not reader.leave(fields) { fail :bad_end(element) }
+}
