@@ -1,1 +1,87 @@
 // Splits a batch of call records into what can be billed and what can't.
+
+import ./records { Call, Header, Problem, Totals }
+
+pub type Content =
+  | header(Header)
+  | call(Call)
+  | trailer(Totals)
+  // Bytes of 00 or FF between records.
+  | padding
+  // The problem is the one at the range's first byte. The range may cover several records.
+  | damaged(Problem)
+
+// The bytes of a batch from `start` up to but not including `end`, and what they hold.
+pub data Piece { start: Size, end: Size, content: Content }
+
+pub data Report {
+  // The whole batch, in order.
+  pieces: List<Piece>,
+}
+
+// Reads a batch. Any bytes are accepted, and the report keeps no pointer into them.
+export fn salvage(batch: [u8]) -> Report { Report { pieces: split(batch) } }
+
+// Returns a phrase for a log, such as "the duration is missing".
+export fn describe(problem: Problem) -> Text { "{problem}" }
+
+fn split(batch: [u8]) -> List<Piece> {
+  var pieces = List<Piece>(), at: Size = 0
+  while at < batch.size {
+    piece = piece_at(batch, at)
+    at = piece.end
+    pieces.push(piece)
+  }
+
+  pieces
+}
+
+fn piece_at(batch: [u8], start: Size) -> Piece {
+  require start < batch.size
+
+  if is_padding(batch[start]) {
+    return Piece { start, end: end_of_padding(batch, start), content: :padding }
+  }
+
+  record_at(batch, start) catch problem {
+    Piece { start, end: end_of_damage(batch, start), content: :damaged(problem) }
+  }
+}
+
+fn record_at(batch: [u8], start: Size) -> Piece fails Problem {
+  require start < batch.size
+
+  (record, end) = records.parse(batch, start)
+  content: Content = match record {
+    :header(header) => :header(header)
+    :call(call) => :call(call)
+    :trailer(totals) => :trailer(totals)
+  }
+
+  Piece { start, end, content }
+}
+
+// No length in the damage can be trusted, so this tries every byte. It doesn't stop at padding,
+// since damaged fields have zeros too.
+fn end_of_damage(batch: [u8], start: Size) -> Size {
+  require start < batch.size
+
+  for at in start + 1..batch.size {
+    _ = record_at(batch, at) catch _ { continue }
+    return at
+  }
+
+  batch.size
+}
+
+fn is_padding(byte: u8) -> Bool { byte == 0x00 or byte == 0xFF }
+
+fn end_of_padding(batch: [u8], start: Size) -> Size {
+  require start < batch.size
+
+  for at in start + 1..batch.size {
+    if not is_padding(batch[at]) { return at }
+  }
+
+  batch.size
+}

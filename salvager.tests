@@ -1,0 +1,62 @@
+import ./helpers { call_bytes, header_bytes, hex, trailer_bytes }
+
+// Expects a batch that's made of these parts to be split back into them, and returns what each is.
+fn outline(parts: [List<u8>]) -> Text {
+  pieces = salvage(parts.flat_map(part => part)).pieces
+  expect pieces.map(piece => piece.end - piece.start) == parts.map(part => part.size)
+  pieces.map(piece => label(piece.content)).join(", ")
+}
+
+fn label(content: Content) -> Text {
+  match content {
+    :header(_) => "header"
+    :call(call) => "call {call.sequence}"
+    :trailer(_) => "trailer"
+    :padding => "padding"
+    :damaged(problem) => describe(problem)
+  }
+}
+
+fn call(sequence: Int) -> List<u8> { call_bytes(sequence, 60) }
+
+fn with_byte(take bytes: List<u8>, at: Size, value: u8) -> List<u8> {
+  bytes[at] = value
+  bytes
+}
+
+test "a clean batch is split into its records and padding" {
+  expect outline([header_bytes(), call(1), hex("00 FF"), call(2), trailer_bytes(2, 120), hex("FF")])
+    == "header, call 1, padding, call 2, trailer, padding"
+}
+
+test "an empty batch has no pieces" { expect salvage([]).pieces.is_empty() }
+
+test "one bad length costs one call" {
+  expect outline([call(1), with_byte(call(2), 1, 0x7F), call(3)])
+    == "call 1, the call record has a bad length or is cut short, call 3"
+}
+
+test "a length that ends exactly at a later record doesn't swallow the one between" {
+  expect outline([with_byte(call(1), 1, u8(2 * call(1).size - 2)), call(2), call(3)])
+    == "the call record doesn't end where it should, call 2, call 3"
+}
+
+test "reading doesn't resume at a record with an invalid field, or at padding" {
+  bad_duration = with_byte(call(1), call(1).size - 1, 0x0D)
+  expect outline([hex("42") + bad_duration + hex("00 00"), call(2)])
+    == "not the start of a record, call 2"
+}
+
+test "reading resumes at a header or a trailer too" {
+  expect outline([hex("42"), header_bytes(), hex("E2"), trailer_bytes(0, 0)])
+    == "not the start of a record, header, the call record has a bad length or is cut short, trailer"
+}
+
+test "a call that's cut short isn't completed by what follows it" {
+  cut = call(1)[..each(1..call(1).size)]
+  rest =
+    each(hex(""), call(2), trailer_bytes(1, 60), List.filled(50, u8(0)), List.filled(50, u8(255)))
+  pieces = salvage(cut + rest).pieces
+  expect pieces[0].content is :damaged(_)
+  expect not pieces.any(piece => piece.content is :call(found) and found.sequence == 1)
+}
