@@ -1,0 +1,48 @@
+"""Runs the built C loader, whose path is in LOADER."""
+import os
+import re
+import subprocess
+import tempfile
+import unittest
+from pathlib import Path
+
+LOADER = os.environ["LOADER"]
+SAMPLE = bytes.fromhex(re.sub("#.*", "", Path("examples/damaged.hex").read_text()))
+
+
+def run(*arguments):
+    return subprocess.run([LOADER, *arguments], capture_output=True, text=True, timeout=60)
+
+
+def load(batch):
+    """Returns the loader's exit code and the lines that it printed."""
+    with tempfile.NamedTemporaryFile() as file:
+        file.write(batch)
+        file.flush()
+        done = run(file.name)
+    assert done.stderr == "", done.stderr
+    return done.returncode, done.stdout.splitlines()
+
+
+class Loader(unittest.TestCase):
+    def test_the_sample(self):
+        self.assertEqual(load(SAMPLE), (1, [
+            "0..9 header: switch 7, batch 300",
+            "9..49 call 1: 5550100 to 1234 at 2027-01-06T09:30:15+01:00 for 125 s, cause 16",
+            "49..86 damaged: the call record has a bad length or is cut short",
+            "86..130 call 3: 5550102 to *100# at 2027-01-06T03:32:00-05:00 for 3600 s",
+            "130..134 padding",
+            "134..143 trailer: 3 calls, 3765 s",
+        ]))
+
+    def test_the_sample_is_clean_once_its_length_is_mended(self):
+        code, lines = load(SAMPLE.replace(b"\xE2\x7B", b"\xE2\x23"))
+        self.assertEqual(code, 0)
+        self.assertEqual(
+            lines[2], "49..86 call 2: 5550101 to 1234 at 2027-01-06T09:31:00+01:00 for 40 s")
+
+    def test_a_file_that_cannot_be_read(self):
+        for arguments in [[], ["no-such-file"], ["examples"]]:
+            done = run(*arguments)
+            self.assertEqual((done.returncode, done.stdout), (2, ""))
+            self.assertNotEqual(done.stderr, "")
