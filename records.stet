@@ -35,6 +35,8 @@ pub type Problem =
   | bad_end(Element)
   | missing(Element)
   | invalid(Element)
+  // The record's fields validate, but so do those of one that begins inside it.
+  | overlaps_next
 
 Problem is Shown {
   fn text(self) -> Text {
@@ -44,6 +46,7 @@ Problem is Shown {
       :bad_end(element) => "the {element.title} doesn't end where it should"
       :missing(element) => "the {element.title} is missing"
       :invalid(element) => "the {element.title} is invalid"
+      :overlaps_next => "another record begins inside this one"
     }
   }
 }
@@ -66,6 +69,21 @@ pub data Call {
 pub data Totals { calls: Int, seconds: Int }
 
 pub type Record = header(Header) | call(Call) | trailer(Totals)
+
+// Returns the record that begins at `start` and where it ends, if it can be believed. One that has
+// lost bytes, or has too long a length, can still validate by taking in what follows it. The record
+// that follows is then the one to believe.
+pub fn believable(batch: [u8], start: Size) -> (Record, Size) fails Problem {
+  require start < batch.size
+
+  (record, end) = parse(batch, start)
+  for at in start + 1..end {
+    _ = parse(batch, at) catch _ { continue }
+    fail :overlaps_next
+  }
+
+  (record, end)
+}
 
 // Returns the record that begins at `start` and where it ends, if its required fields all validate.
 pub fn parse(batch: [u8], start: Size) -> (Record, Size) fails Problem {

@@ -51,7 +51,7 @@ fn piece_at(batch: [u8], start: Size) -> Piece {
 fn record_at(batch: [u8], start: Size) -> Piece fails Problem {
   require start < batch.size
 
-  (record, end) = records.parse(batch, start)
+  (record, end) = records.believable(batch, start)
   content: Content = match record {
     :header(header) => :header(header)
     :call(call) => :call(call)

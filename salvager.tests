@@ -60,3 +60,21 @@ test "a call that's cut short isn't completed by what follows it" {
   expect pieces[0].content is :damaged(_)
   expect not pieces.any(piece => piece.content is :call(found) and found.sequence == 1)
 }
+
+test "a call that lost its last bytes doesn't take the start of the next one" {
+  whole = call_bytes(1, 60, extra: "89 01 10 90 03 01 02 03")
+  cut = copy whole[..whole.size - each(1, 2, 3)]
+  expect outline([cut, call(2)]) == "another record begins inside this one, call 2"
+}
+
+test "a vendor field's bad length doesn't swallow the next call" {
+  // The field now ends just before the two zeros that end call 2, so call 1 is well formed.
+  second = call_bytes(2, 60, :indefinite)
+  first = call_bytes(1, 60, :indefinite, "90 {second.size.hex(2)}")
+  expect records.parse(first + second, 0) succeeds
+  expect outline([first, second]) == "another record begins inside this one, call 2"
+}
+
+test "a record's tag in a field doesn't spoil the call" {
+  expect outline([call_bytes(0xE2E3, 60, extra: "90 04 E2 23 82 01")]) == "call 58083"
+}
