@@ -37,6 +37,9 @@ pub type Problem =
   | invalid(Element)
   // The record's fields validate, but so do those of one that begins inside it.
   | overlaps_next
+  // These two cover the rest of the input, which can be passed in again as a batch of its own.
+  | after_trailer
+  | another_batch
 
 Problem is Shown {
   fn text(self) -> Text {
@@ -47,6 +50,8 @@ Problem is Shown {
       :missing(element) => "the {element.title} is missing"
       :invalid(element) => "the {element.title} is invalid"
       :overlaps_next => "another record begins inside this one"
+      :after_trailer => "comes after the trailer"
+      :another_batch => "a header begins another batch"
     }
   }
 }

@@ -26,14 +26,38 @@ export fn salvage(batch: [u8]) -> Report { Report { pieces: split(batch) } }
 export fn describe(problem: Problem) -> Text { "{problem}" }
 
 fn split(batch: [u8]) -> List<Piece> {
-  var pieces = List<Piece>(), at: Size = 0
+  var pieces = List<Piece>(), at: Size = 0, stage = Stage.no_record_yet
   while at < batch.size {
     piece = piece_at(batch, at)
+    if outside_batch(stage, piece.content) is some(problem) {
+      pieces.push(Piece { start: at, end: batch.size, content: :damaged(problem) })
+      break
+    }
+
+    stage = stage_after(stage, piece.content)
     at = piece.end
     pieces.push(piece)
   }
 
   pieces
+}
+
+type Stage = no_record_yet | open | closed
+
+// Calls beyond the end of a batch may be left over from an older file, and already billed.
+table outside_batch(stage: Stage, next: Content) -> Problem? {
+  _       | :padding   => none
+  :closed | _          => some(:after_trailer)
+  :open   | :header(_) => some(:another_batch)
+  _       | _          => none
+}
+
+fn stage_after(stage: Stage, content: Content) -> Stage {
+  match content {
+    :header(_) | :call(_) => :open
+    :trailer(_) => :closed
+    :padding | :damaged(_) => stage
+  }
 }
 
 fn piece_at(batch: [u8], start: Size) -> Piece {

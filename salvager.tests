@@ -78,3 +78,20 @@ test "a vendor field's bad length doesn't swallow the next call" {
 test "a record's tag in a field doesn't spoil the call" {
   expect outline([call_bytes(0xE2E3, 60, extra: "90 04 E2 23 82 01")]) == "call 58083"
 }
+
+test "nothing but padding is read after the trailer" {
+  rest = each(call(2) + hex("00"), header_bytes() + call(2), trailer_bytes(1, 60), hex("42"))
+  expect outline([call(1), trailer_bytes(1, 60), hex("FF FF"), rest])
+    == "call 1, trailer, padding, comes after the trailer"
+}
+
+test "a header that isn't the first record begins another batch" {
+  next_batch = header_bytes() + call(2) + trailer_bytes(1, 60)
+  expect outline([header_bytes(), next_batch]) == "header, a header begins another batch"
+  expect outline([call(1), hex("42"), next_batch])
+    == "call 1, not the start of a record, a header begins another batch"
+}
+
+test "a repeated call is returned each time" {
+  expect outline([call(1), call(1)]) == "call 1, call 1"
+}
