@@ -14,13 +14,28 @@ pub type Content =
 // The bytes of a batch from `start` up to but not including `end`, and what they hold.
 pub data Piece { start: Size, end: Size, content: Content }
 
+// How the calls that were found compare with the trailer's totals.
+pub type Comparison =
+  | no_trailer
+  | agrees
+  // The trailer's totals minus those that were found. Either may be negative.
+  | differs(Totals)
+
 pub data Report {
   // The whole batch, in order.
   pieces: List<Piece>,
+  // The totals of the calls among the pieces.
+  found: Totals,
+  comparison: Comparison,
 }
 
 // Reads a batch. Any bytes are accepted, and the report keeps no pointer into them.
-export fn salvage(batch: [u8]) -> Report { Report { pieces: split(batch) } }
+export fn salvage(batch: [u8]) -> Report {
+  pieces = split(batch)
+  found = add_up(pieces)
+  comparison = compare(pieces, found)
+  Report { pieces, found, comparison }
+}
 
 // Returns a phrase for a log, such as "the duration is missing".
 export fn describe(problem: Problem) -> Text { "{problem}" }
@@ -108,4 +123,27 @@ fn end_of_padding(batch: [u8], start: Size) -> Size {
   }
 
   batch.size
+}
+
+fn add_up(pieces: [Piece]) -> Totals {
+  var totals = Totals { calls: 0, seconds: 0 }
+  for piece in pieces {
+    if piece.content is :call(call) {
+      totals.calls += 1
+      totals.seconds += call.seconds
+    }
+  }
+
+  totals
+}
+
+fn compare(pieces: [Piece], found: Totals) -> Comparison {
+  for piece in reverse pieces {
+    :trailer(stated) = piece.content else continue
+    if stated == found { return :agrees }
+    calls = stated.calls - found.calls
+    return :differs(Totals { calls, seconds: stated.seconds - found.seconds })
+  }
+
+  :no_trailer
 }

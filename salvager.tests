@@ -1,4 +1,4 @@
-import ./helpers { call_bytes, header_bytes, hex, trailer_bytes }
+import ./helpers { call_bytes, element, header_bytes, hex, trailer_bytes }
 
 // Expects a batch that's made of these parts to be split back into them, and returns what each is.
 fn outline(parts: [List<u8>]) -> Text {
@@ -94,4 +94,34 @@ test "a header that isn't the first record begins another batch" {
 
 test "a repeated call is returned each time" {
   expect outline([call(1), call(1)]) == "call 1, call 1"
+}
+
+fn comparison_with(trailer: [u8]) -> Comparison { salvage(call(1) + call(2) + trailer).comparison }
+
+fn differs(calls: Int, seconds: Int) -> Comparison { :differs(Totals { calls, seconds }) }
+
+test "both totals have to match for the trailer to agree" {
+  expect comparison_with(trailer_bytes(2, 120)) == :agrees
+  expect comparison_with(trailer_bytes(2, 120) + hex("00") + trailer_bytes(9, 9)) == :agrees
+  expect comparison_with(trailer_bytes(3, 120)) == differs(1, 0)
+  expect comparison_with(trailer_bytes(2, 119)) == differs(0, -1)
+
+  most = Int.max_value()
+  expect comparison_with(trailer_bytes(most, most)) == differs(most - 2, most - 120)
+  expect salvage(trailer_bytes(0, 0)).comparison == :agrees
+}
+
+test "a trailer that's absent or damaged isn't compared" {
+  expect comparison_with(each(hex(""), hex("E3 03 8A 01 02"))) == :no_trailer
+}
+
+test "a missing duration isn't filled in, even when the trailer implies it" {
+  no_duration =
+    element(0xE2, hex("82 01 02 A3 06 84 01 21 85 01 43 A6 0C 87 0A 20 27 01 06 09 30 15 2B 01 00"))
+
+  parts = [call(1), no_duration, trailer_bytes(2, 105)]
+  expect outline(parts) == "call 1, the duration is missing, trailer"
+
+  report = salvage(parts.flat_map(part => part))
+  expect report.found == Totals { calls: 1, seconds: 60 } and report.comparison == differs(1, 45)
 }

@@ -78,14 +78,31 @@ static void print_piece(const salvager_Piece *piece) {
   putchar('\n');
 }
 
-// Returns whether the batch is clean.
+static void print_totals(const salvager_Report *report) {
+  printf("found %" PRId64 " calls, %" PRId64 " s: ", report->found.calls, report->found.seconds);
+  switch (report->comparison.kind) {
+  case salvager_Comparison_no_trailer:
+    puts("there is no trailer");
+    break;
+  case salvager_Comparison_agrees:
+    puts("the trailer agrees");
+    break;
+  case salvager_Comparison_differs:
+    printf("the trailer differs by %+" PRId64 " calls, %+" PRId64 " s\n",
+           report->comparison.differs.calls, report->comparison.differs.seconds);
+    break;
+  }
+}
+
+// Returns whether the batch is clean: it has no damage, and its trailer agrees.
 static bool print_report(const salvager_Report *report) {
-  bool is_clean = true;
+  bool is_clean = report->comparison.kind == salvager_Comparison_agrees;
   for (size_t i = 0; i < report->pieces.size; i++) {
     print_piece(&report->pieces.data[i]);
     if (report->pieces.data[i].content.kind == salvager_Content_damaged) is_clean = false;
   }
 
+  print_totals(report);
   return is_clean;
 }
 

@@ -33,6 +33,7 @@ class Loader(unittest.TestCase):
             "86..130 call 3: 5550102 to *100# at 2027-01-06T03:32:00-05:00 for 3600 s",
             "130..134 padding",
             "134..143 trailer: 3 calls, 3765 s",
+            "found 2 calls, 3725 s: the trailer differs by +1 calls, +40 s",
         ]))
 
     def test_the_sample_is_clean_once_its_length_is_mended(self):
@@ -40,6 +41,10 @@ class Loader(unittest.TestCase):
         self.assertEqual(code, 0)
         self.assertEqual(
             lines[2], "49..86 call 2: 5550101 to 1234 at 2027-01-06T09:31:00+01:00 for 40 s")
+        self.assertEqual(lines[-1], "found 3 calls, 3765 s: the trailer agrees")
+
+    def test_an_empty_file_needs_attention(self):
+        self.assertEqual(load(b""), (1, ["found 0 calls, 0 s: there is no trailer"]))
 
     def test_a_file_that_cannot_be_read(self):
         for arguments in [[], ["no-such-file"], ["examples"]]:
