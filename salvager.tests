@@ -45,6 +45,7 @@ test "reading doesn't resume at a record with an invalid field, or at padding" {
   bad_duration = with_byte(call(1), call(1).size - 1, 0x0D)
   expect outline([hex("42") + bad_duration + hex("00 00"), call(2)])
     == "not the start of a record, call 2"
+  expect outline([bad_duration + bad_duration, call(2)]) == "the duration is invalid, call 2"
 }
 
 test "reading resumes at a header or a trailer too" {

@@ -1,0 +1,119 @@
+// Damages batches, and checks the library against the model and against what was written.
+
+import ./helpers { Form, call_bytes, header_bytes, trailer_bytes }
+import ./model
+import ./packed { PhoneNumber, Seconds }
+import ./records { Call }
+import ./salvager { Content, salvage }
+
+fn digits(number: PhoneNumber) -> Text { number.digits[..number.size].utf8_lossy() }
+
+fn call_line(call: Call) -> Text {
+  cause: Text = if call.release_cause is :code(code) { "{code}" } else { "{call.release_cause}" }
+  start = "{call.start_time.unix_seconds} {call.start_time.utc_offset_minutes}"
+  "call {call.sequence} {digits(call.calling)} {digits(call.called)} {start} {call.seconds} {cause}"
+}
+
+fn line(content: Content) -> Text {
+  match content {
+    :header(header) => "header {header.switch_id} {header.batch_number}"
+    :call(call) => call_line(call)
+    :trailer(totals) => "trailer {totals.calls} {totals.seconds}"
+    :padding => "padding"
+    :damaged(_) => "damaged"
+  }
+}
+
+fn expect_model_agrees(batch: [u8]) {
+  found =
+    salvage(batch).pieces.map(piece => (Int(piece.start), Int(piece.end), line(piece.content)))
+  expect found == model.pieces(batch)
+}
+
+table Extra | fields: Str {
+  nothing   | ""
+  cause     | "89 01 10"
+  vendor    | "89 01 10 93 02 E2 00 9E 00"
+}
+
+data Written { seconds: Seconds, form: Form, extra: Extra, is_padded: Bool }
+type Calls = List<Written> where it.size <= 6
+
+// Call i has the sequence number i.
+fn call_records(calls: [Written]) -> List<List<u8>> {
+  List.filled_by(calls.size, i => {
+    record = call_bytes(i, calls[i].seconds, calls[i].form, calls[i].extra.fields)
+    record + List.filled(3 * Int(calls[i].is_padded), u8(0))
+  })
+}
+
+type Kind = overwrite | delete | insert | repeat
+data Fault { kind: Kind, place: u16, size: u8, value: u8 }
+
+fn Fault.apply(self, bytes: [u8]) -> List<u8> {
+  // This spreads out the small places that are favored.
+  start = Int(@place) * 37 % (bytes.size + 1)
+  end = min(start + 1 + @size % 64, bytes.size)
+  middle = match @kind {
+    :overwrite => List.filled(end - start, @value)
+    :delete => List<u8>()
+    :insert => concat([[@value], bytes[start..end]])
+    :repeat => bytes[start..end] + bytes[start..end]
+  }
+
+  concat([bytes[..start], middle, bytes[end..]])
+}
+
+test "a damaged batch is read as the model reads it" (calls: Calls, faults: List<Fault>) {
+  var batch =
+    concat([header_bytes(), call_records(calls).flat_map(bytes => bytes), trailer_bytes(1, 2)])
+  expect_model_agrees(batch)
+  for fault in faults.first_items(6) {
+    batch = fault.apply(batch)
+    expect_model_agrees(batch)
+  }
+}
+
+test "so is a batch with any one bit flipped, or any one byte lost" {
+  set_time_limit(120s)
+  form = each(Form.all)
+  batch = concat([
+    header_bytes(form),
+    call_bytes(1, 3599, form, Extra.vendor.fields),
+    call_bytes(2, 0),
+    trailer_bytes(2, 3599, form),
+  ])
+
+  for at in 0..batch.size {
+    expect_model_agrees(batch[..at] + batch[at + 1..])
+    for bit in 0..8 {
+      expect_model_agrees(concat([batch[..at], [batch[at] ^ (u8(1) << bit)], batch[at + 1..]]))
+    }
+  }
+}
+
+test "damage to one call costs no other" (
+  first: Written,
+  second: Written,
+  third: Written,
+  fault: Fault,
+) {
+  [before, victim, after] = call_records([first, second, third]) else panic("three were written")
+  pieces = salvage(concat([before, fault.apply(victim), after])).pieces
+  expect pieces[0].content is :call(call) and call.sequence == 0 and call.seconds == first.seconds
+
+  last = try pieces.last_where(piece => piece.content is not :padding)
+  expect last.content is :call(next) and next.sequence == 2 and next.seconds == third.seconds
+}
+
+test "a call whose end was lost or wiped is never billed for another duration" (written: Written) {
+  [record, next] = call_records([written, written]) else panic("two were written")
+  for size in 0..record.size {
+    lost = record.size - size
+    for filling in [List<u8>(), List.filled(lost, u8(0)), List.filled(lost, u8(0xFF))] {
+      for piece in salvage(concat([record[..size], filling, next])).pieces {
+        if piece.content is :call(call) { expect call.seconds == written.seconds }
+      }
+    }
+  }
+}
