@@ -49,6 +49,7 @@ fn Node.has_fields(self, wanted: [u8]) -> Bool {
   tags = @tags()
   tags.starts_with(wanted)
     and tags[wanted.size..] == List.filled_by(15, i => u8(0x90 + i)).filter(tag => tags.has(tag))
+    and @children[wanted.size..].all(child => child.contents.size < 256)
 }
 
 fn Node.number(self) -> Int? {

@@ -26,6 +26,10 @@ pub table Element | tag: u8 | title: Str {
 
 const last_vendor_tag: u8 = 0x9E
 
+// This keeps a record far below E100 bytes (in hex), where its own length could read as the tag and
+// length of another record.
+const max_vendor_field_size = 255
+
 // Why some bytes couldn't be billed from.
 pub type Problem =
   | not_a_record
@@ -163,7 +167,9 @@ fn read_release_cause(edit reader: Reader) -> ReleaseCause fails Problem {
 // keeps a search through damage linear.
 fn skip_vendor_fields(edit reader: Reader) fails Problem {
   for tag in Element.vendor_field.tag..=last_vendor_tag {
-    if reader.has_next(tag) { _ = reader.primitive() else fail :bad_length(:vendor_field) }
+    if not reader.has_next(tag) { continue }
+    contents = reader.primitive() else fail :bad_length(:vendor_field)
+    if contents.size > max_vendor_field_size { fail :bad_length(:vendor_field) }
   }
 }
 

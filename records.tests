@@ -82,6 +82,13 @@ test "vendor fields are skipped, if their tags rise" {
   expect call_in(call_bytes(1, 60, extra: extra)) fails :bad_end(:call)
 }
 
+test "a vendor field holds up to 255 bytes" {
+  expect call_in(call_bytes(1, 60, extra: "90 81 FF" + " 00".repeat(255))) succeeds
+  expect call_in(call_bytes(1, 60, extra: "90 82 01 00" + " 00".repeat(256))) fails :bad_length(
+    :vendor_field
+  )
+}
+
 test "only three tags begin a record" {
   expect parse(hex(each("00", "30 00", "E4 00", sequence)), 0) fails :not_a_record
 }

@@ -80,6 +80,23 @@ test "a record's tag in a field doesn't spoil the call" {
   expect outline([call_bytes(0xE2E3, 60, extra: "90 04 E2 23 82 01")]) == "call 58083"
 }
 
+test "a long call's own length isn't taken for the start of a record" {
+  // The call's length is E223, and its required fields take 23 bytes, both in hex.
+  fields = call(1)[2..] + element(0x90, List.filled(0xE200 - 6, u8(0)))
+  expect records.parse(element(0xE2, fields), 0) fails :bad_length(:vendor_field)
+
+  // Each size that the layout allows.
+  var allowed = copy call(1)[2..]
+  for tag in 0x90..=0x9E {
+    for size in 0..=255 {
+      expect outline([element(0xE2, allowed + element(u8(tag), List.filled(size, u8(0))))])
+        == "call 1"
+    }
+
+    allowed.extend(element(u8(tag), List.filled(255, u8(0))))
+  }
+}
+
 test "nothing but padding is read after the trailer" {
   rest = each(call(2) + hex("00"), header_bytes() + call(2), trailer_bytes(1, 60), hex("42"))
   expect outline([call(1), trailer_bytes(1, 60), hex("FF FF"), rest])
