@@ -87,12 +87,27 @@ pub fn believable(batch: [u8], start: Size) -> (Record, Size) fails Problem {
 
   (record, end) = parse(batch, start)
   for at in start + 1..end {
+    if not is_record_tag(batch[at]) { continue }
     _ = parse(batch, at) catch _ { continue }
     fail :overlaps_next
   }
 
   (record, end)
 }
+
+// Returns where the first believable record from `start` on begins, or else the batch's size.
+pub fn find_believable(batch: [u8], start: Size) -> Size {
+  for at in start..batch.size {
+    if not is_record_tag(batch[at]) { continue }
+    _ = believable(batch, at) catch _ { continue }
+    return at
+  }
+
+  batch.size
+}
+
+// This rules out most positions far more cheaply than `parse` does.
+fn is_record_tag(byte: u8) -> Bool { Element.header.tag <= byte <= Element.trailer.tag }
 
 // Returns the record that begins at `start` and where it ends, if its required fields all validate.
 pub fn parse(batch: [u8], start: Size) -> (Record, Size) fails Problem {

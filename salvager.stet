@@ -82,15 +82,13 @@ fn piece_at(batch: [u8], start: Size) -> Piece {
     return Piece { start, end: end_of_padding(batch, start), content: :padding }
   }
 
-  record_at(batch, start) catch problem {
-    Piece { start, end: end_of_damage(batch, start), content: :damaged(problem) }
+  (record, end) = records.believable(batch, start) catch problem {
+    // No length in the damage can be trusted, so the search tries every byte. It doesn't stop at
+    // padding, since damaged fields have zeros too.
+    next = records.find_believable(batch, start + 1)
+    return Piece { start, end: next, content: :damaged(problem) }
   }
-}
 
-fn record_at(batch: [u8], start: Size) -> Piece fails Problem {
-  require start < batch.size
-
-  (record, end) = records.believable(batch, start)
   content: Content = match record {
     :header(header) => :header(header)
     :call(call) => :call(call)
@@ -98,19 +96,6 @@ fn record_at(batch: [u8], start: Size) -> Piece fails Problem {
   }
 
   Piece { start, end, content }
-}
-
-// No length in the damage can be trusted, so this tries every byte. It doesn't stop at padding,
-// since damaged fields have zeros too.
-fn end_of_damage(batch: [u8], start: Size) -> Size {
-  require start < batch.size
-
-  for at in start + 1..batch.size {
-    _ = record_at(batch, at) catch _ { continue }
-    return at
-  }
-
-  batch.size
 }
 
 fn is_padding(byte: u8) -> Bool { byte == 0x00 or byte == 0xFF }
