@@ -4,6 +4,8 @@
 const long_form: u8 = 0x80
 const reserved_length: u8 = 0xFF
 
+pub type Natural = Int where it >= 0
+
 // Reads the elements inside one constructed element, in order. Positions count from the start of
 // `bytes`, at every depth.
 pub type Reader {
@@ -83,7 +85,7 @@ fn Reader.definite_contents(self) -> (Size, Size)? {
 }
 
 // Decodes the contents of an INTEGER that isn't negative and has at most eight bytes.
-pub fn natural(contents: [u8]) -> Int? {
+pub fn natural(contents: [u8]) -> Natural? {
   if not 1 <= contents.size <= 8 or contents[0] >= 0x80 { return none }
 
   var padded = [u8(0); 8]

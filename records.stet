@@ -1,6 +1,6 @@
 // Reads one record and validates its fields. README.md has the layout.
 
-import ./ber { Reader }
+import ./ber { Natural, Reader }
 import ./packed { LocalTime, PhoneNumber, Seconds }
 
 // The parts of the layout. No two share a tag, so one can't pass for another after a bad length.
@@ -29,6 +29,9 @@ const last_vendor_tag: u8 = 0x9E
 // This keeps a record far below E100 bytes (in hex), where its own length could read as the tag and
 // length of another record.
 const max_vendor_field_size = 255
+
+// A call takes more than its start time and its duration do.
+pub const min_call_size = 14
 
 // Why some bytes couldn't be billed from.
 pub type Problem =
@@ -60,13 +63,13 @@ Problem is Shown {
   }
 }
 
-pub data Header { switch_id: Int, batch_number: Int }
+pub data Header { switch_id: Natural, batch_number: Natural }
 
 // Why a call ended, as a code from 1 to 127. It's optional, so a bad one doesn't hold up the call.
 pub type ReleaseCause = absent | code(u8) | unreadable
 
 pub data Call {
-  sequence: Int,
+  sequence: Natural,
   calling: PhoneNumber,
   called: PhoneNumber,
   start_time: LocalTime,
@@ -75,7 +78,7 @@ pub data Call {
 }
 
 // A number of calls, and the sum of their durations.
-pub data Totals { calls: Int, seconds: Int }
+pub data Totals { calls: Natural, seconds: Natural }
 
 pub type Record = header(Header) | call(Call) | trailer(Totals)
 
@@ -112,6 +115,8 @@ fn is_record_tag(byte: u8) -> Bool { Element.header.tag <= byte <= Element.trail
 // Returns the record that begins at `start` and where it ends, if its required fields all validate.
 pub fn parse(batch: [u8], start: Size) -> (Record, Size) fails Problem {
   require start < batch.size
+  claim if succeeds { start < result.1 <= batch.size }
+  claim if succeeds and result.0 is :call(_) { result.1 - start >= min_call_size }
 
   var reader = Reader.new(batch, start)
   record: Record = if reader.has_next(Element.call.tag) {
@@ -188,7 +193,7 @@ fn skip_vendor_fields(edit reader: Reader) fails Problem {
   }
 }
 
-fn read_natural(edit reader: Reader, element: Element) -> Int fails Problem {
+fn read_natural(edit reader: Reader, element: Element) -> Natural fails Problem {
   ber.natural(read_field(edit reader, element)) else fail :invalid(element)
 }
 

@@ -1,5 +1,8 @@
 // Splits a batch of call records into what can be billed and what can't.
 
+// A panic would abort the loader. This covers the modules that are imported too.
+must not panic
+
 import ./records { Call, Header, Problem, Totals }
 
 pub type Content =
@@ -15,11 +18,10 @@ pub type Content =
 pub data Piece { start: Size, end: Size, content: Content }
 
 // How the calls that were found compare with the trailer's totals.
-pub type Comparison =
-  | no_trailer
-  | agrees
-  // The trailer's totals minus those that were found. Either may be negative.
-  | differs(Totals)
+pub type Comparison = no_trailer | agrees | differs(Difference)
+
+// The trailer's totals minus those that were found. Either may be negative.
+pub data Difference { calls: Int, seconds: Int }
 
 pub data Report {
   // The whole batch, in order.
@@ -31,8 +33,17 @@ pub data Report {
 
 // Reads a batch. Any bytes are accepted, and the report keeps no pointer into them.
 export fn salvage(batch: [u8]) -> Report {
+  claim terminates
+
+  // **Every byte** is in exactly one piece, and the pieces are in order.
+  claim every at in 0..batch.size {
+    result.pieces.count(piece => piece.start <= at < piece.end) == 1
+  }
+
+  claim is_tiling(result.pieces, batch.size)
+
   pieces = split(batch)
-  found = add_up(pieces)
+  found = add_up(pieces, batch.size)
   comparison = compare(pieces, found)
   Report { pieces, found, comparison }
 }
@@ -40,9 +51,34 @@ export fn salvage(batch: [u8]) -> Report {
 // Returns a phrase for a log, such as "the duration is missing".
 export fn describe(problem: Problem) -> Text { "{problem}" }
 
+// Whether each piece has some bytes, and starts where the one before it ends, from 0 up to `end`.
+spec fn is_tiling(pieces: [Piece], end: Int) -> Bool {
+  if pieces.size == 0 { return end == 0 }
+  pieces[0].start == 0
+    and pieces[pieces.size - 1].end == end
+    and (every piece in pieces { piece.start < piece.end <= end })
+    and (every i in 1..pieces.size { pieces[i].start == pieces[i - 1].end })
+}
+
+spec fn has_room(piece: Piece) -> Bool {
+  piece.content is not :call(_) or piece.end - piece.start >= records.min_call_size
+}
+
 fn split(batch: [u8]) -> List<Piece> {
+  claim is_tiling(result, batch.size)
+  claim every byte in 0..batch.size { result.count(piece => piece.start <= byte < piece.end) == 1 }
+  claim every piece in result { has_room(piece) }
+
   var pieces = List<Piece>(), at: Size = 0, stage = Stage.no_record_yet
   while at < batch.size {
+    decreases batch.size - at
+    invariant at <= batch.size and is_tiling(pieces, at)
+    invariant every byte in 0..batch.size {
+      pieces.count(each => each.start <= byte < each.end) == Int(byte < at)
+    }
+
+    invariant every each in pieces { has_room(each) }
+
     piece = piece_at(batch, at)
     if outside_batch(stage, piece.content) is some(problem) {
       pieces.push(Piece { start: at, end: batch.size, content: :damaged(problem) })
@@ -77,6 +113,7 @@ fn stage_after(stage: Stage, content: Content) -> Stage {
 
 fn piece_at(batch: [u8], start: Size) -> Piece {
   require start < batch.size
+  claim result.start == start and start < result.end <= batch.size and has_room(result)
 
   if is_padding(batch[start]) {
     return Piece { start, end: end_of_padding(batch, start), content: :padding }
@@ -110,9 +147,14 @@ fn end_of_padding(batch: [u8], start: Size) -> Size {
   batch.size
 }
 
-fn add_up(pieces: [Piece]) -> Totals {
+fn add_up(pieces: [Piece], size: Size) -> Totals {
+  proved require size <= 1 << 48, is_tiling(pieces, size), every piece in pieces { has_room(piece) }
+
   var totals = Totals { calls: 0, seconds: 0 }
-  for piece in pieces {
+  for i, piece in pieces {
+    // No call lasts 30,000 seconds for each of its bytes, so the sum can't overflow.
+    invariant totals.seconds <= 30_000 * if i == 0 { 0 } else { pieces[i - 1].end }
+
     if piece.content is :call(call) {
       totals.calls += 1
       totals.seconds += call.seconds
@@ -127,7 +169,7 @@ fn compare(pieces: [Piece], found: Totals) -> Comparison {
     :trailer(stated) = piece.content else continue
     if stated == found { return :agrees }
     calls = stated.calls - found.calls
-    return :differs(Totals { calls, seconds: stated.seconds - found.seconds })
+    return :differs(Difference { calls, seconds: stated.seconds - found.seconds })
   }
 
   :no_trailer

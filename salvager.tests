@@ -116,7 +116,7 @@ test "a repeated call is returned each time" {
 
 fn comparison_with(trailer: [u8]) -> Comparison { salvage(call(1) + call(2) + trailer).comparison }
 
-fn differs(calls: Int, seconds: Int) -> Comparison { :differs(Totals { calls, seconds }) }
+fn differs(calls: Int, seconds: Int) -> Comparison { :differs(Difference { calls, seconds }) }
 
 test "both totals have to match for the trailer to agree" {
   expect comparison_with(trailer_bytes(2, 120)) == :agrees
