@@ -82,11 +82,21 @@ pub data Totals { calls: Natural, seconds: Natural }
 
 pub type Record = header(Header) | call(Call) | trailer(Totals)
 
+// Whether a record at `start` validates, and has no other that does beginning inside it.
+pub spec fn is_intact(batch: [u8], start: Int) -> Bool {
+  0 <= start < batch.size
+    and parse(batch, start) returns (_, end)
+    and every at in start + 1..end { not parse(batch, at) succeeds }
+}
+
 // Returns the record that begins at `start` and where it ends, if it can be believed. One that has
 // lost bytes, or has too long a length, can still validate by taking in what follows it. The record
 // that follows is then the one to believe.
 pub fn believable(batch: [u8], start: Size) -> (Record, Size) fails Problem {
   require start < batch.size
+  claim succeeds == is_intact(batch, start)
+  claim if succeeds { parse(batch, start) == result }
+  claim never fails :after_trailer | :another_batch
 
   (record, end) = parse(batch, start)
   for at in start + 1..end {
@@ -100,6 +110,9 @@ pub fn believable(batch: [u8], start: Size) -> (Record, Size) fails Problem {
 
 // Returns where the first believable record from `start` on begins, or else the batch's size.
 pub fn find_believable(batch: [u8], start: Size) -> Size {
+  claim result == batch.size or start <= result and is_intact(batch, result)
+  claim every at in start..result { not is_intact(batch, at) }
+
   for at in start..batch.size {
     if not is_record_tag(batch[at]) { continue }
     _ = believable(batch, at) catch _ { continue }
@@ -117,6 +130,8 @@ pub fn parse(batch: [u8], start: Size) -> (Record, Size) fails Problem {
   require start < batch.size
   claim if succeeds { start < result.1 <= batch.size }
   claim if succeeds and result.0 is :call(_) { result.1 - start >= min_call_size }
+  claim if succeeds { is_record_tag(batch[start]) }
+  claim never fails :after_trailer | :another_batch
 
   var reader = Reader.new(batch, start)
   record: Record = if reader.has_next(Element.call.tag) {

@@ -1,5 +1,7 @@
 // Splits a batch of call records into what can be billed and what can't.
 
+part rules
+
 // A panic would abort the loader. This covers the modules that are imported too.
 must not panic
 
@@ -41,6 +43,11 @@ export fn salvage(batch: [u8]) -> Report {
   }
 
   claim is_tiling(result.pieces, batch.size)
+  claim every piece in result.pieces { holds_its_content(batch, piece) }
+
+  // **Nothing is held up.** Within the batch, each intact record is a piece of its own.
+  claim every piece in result.pieces { is_outside(piece) or hides_no_record(batch, piece) }
+  claim ends_in_the_right_place(batch, result.pieces)
 
   pieces = split(batch)
   found = add_up(pieces, batch.size)
@@ -51,23 +58,12 @@ export fn salvage(batch: [u8]) -> Report {
 // Returns a phrase for a log, such as "the duration is missing".
 export fn describe(problem: Problem) -> Text { "{problem}" }
 
-// Whether each piece has some bytes, and starts where the one before it ends, from 0 up to `end`.
-spec fn is_tiling(pieces: [Piece], end: Int) -> Bool {
-  if pieces.size == 0 { return end == 0 }
-  pieces[0].start == 0
-    and pieces[pieces.size - 1].end == end
-    and (every piece in pieces { piece.start < piece.end <= end })
-    and (every i in 1..pieces.size { pieces[i].start == pieces[i - 1].end })
-}
-
-spec fn has_room(piece: Piece) -> Bool {
-  piece.content is not :call(_) or piece.end - piece.start >= records.min_call_size
-}
-
 fn split(batch: [u8]) -> List<Piece> {
   claim is_tiling(result, batch.size)
   claim every byte in 0..batch.size { result.count(piece => piece.start <= byte < piece.end) == 1 }
-  claim every piece in result { has_room(piece) }
+  claim every piece in result { has_room(piece) and holds_its_content(batch, piece) }
+  claim every piece in result { is_outside(piece) or hides_no_record(batch, piece) }
+  claim ends_in_the_right_place(batch, result)
 
   var pieces = List<Piece>(), at: Size = 0, stage = Stage.no_record_yet
   while at < batch.size {
@@ -77,7 +73,13 @@ fn split(batch: [u8]) -> List<Piece> {
       pieces.count(each => each.start <= byte < each.end) == Int(byte < at)
     }
 
-    invariant every each in pieces { has_room(each) }
+    invariant every each in pieces {
+      has_room(each) and holds_its_content(batch, each) and hides_no_record(batch, each)
+    }
+
+    invariant ends_in_the_right_place(batch, pieces)
+    invariant (stage is :closed) == any each in pieces { each.content is :trailer(_) }
+    invariant (stage is not :no_record_yet) == any each in pieces { is_record(each) }
 
     piece = piece_at(batch, at)
     if outside_batch(stage, piece.content) is some(problem) {
@@ -114,6 +116,9 @@ fn stage_after(stage: Stage, content: Content) -> Stage {
 fn piece_at(batch: [u8], start: Size) -> Piece {
   require start < batch.size
   claim result.start == start and start < result.end <= batch.size and has_room(result)
+  claim holds_its_content(batch, result)
+    and hides_no_record(batch, result)
+    and not is_outside(result)
 
   if is_padding(batch[start]) {
     return Piece { start, end: end_of_padding(batch, start), content: :padding }

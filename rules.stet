@@ -1,0 +1,63 @@
+// The terms that the claims on `salvage` are written in. None of this is compiled.
+
+part of salvager
+
+// Whether each piece has some bytes, and starts where the one before it ends, from 0 up to `end`.
+spec fn is_tiling(pieces: [Piece], end: Int) -> Bool {
+  if pieces.size == 0 { return end == 0 }
+  pieces[0].start == 0
+    and pieces[pieces.size - 1].end == end
+    and (every piece in pieces { piece.start < piece.end <= end })
+    and (every i in 1..pieces.size { pieces[i].start == pieces[i - 1].end })
+}
+
+// A record is what its own bytes validate as, and damage ends only where one does.
+spec fn holds_its_content(batch: [u8], piece: Piece) -> Bool {
+  if not piece.start < piece.end <= batch.size { return false }
+  match piece.content {
+    :header(header) => records.parse(batch, piece.start) returns (:header(parsed), end)
+      and parsed == header
+      and end == piece.end
+    :call(call) => records.parse(batch, piece.start) returns (:call(parsed), end)
+      and parsed == call
+      and end == piece.end
+    :trailer(totals) => records.parse(batch, piece.start) returns (:trailer(parsed), end)
+      and parsed == totals
+      and end == piece.end
+    :padding => every at in piece.start..piece.end { batch[at] is 0x00 | 0xFF }
+    :damaged(_) => piece.end == batch.size or records.is_intact(batch, piece.end)
+  }
+}
+
+spec fn is_record(piece: Piece) -> Bool { piece.content is :header(_) | :call(_) | :trailer(_) }
+
+spec fn is_outside(piece: Piece) -> Bool {
+  piece.content is :damaged(:after_trailer | :another_batch)
+}
+
+spec fn hides_no_record(batch: [u8], piece: Piece) -> Bool {
+  every at in piece.start..piece.end {
+    records.is_intact(batch, at) == (at == piece.start and is_record(piece))
+  }
+}
+
+// Bytes are set aside only after a trailer, or from a header that follows another record. No record
+// is read after a trailer.
+spec fn ends_in_the_right_place(batch: [u8], pieces: [Piece]) -> Bool {
+  every i, piece in pieces {
+    is_closed = any j in 0..i { pieces[j].content is :trailer(_) }
+    match piece.content {
+      :padding => true
+      :damaged(:after_trailer) => is_closed
+      :damaged(:another_batch) => piece.start < batch.size
+        and records.parse(batch, piece.start) returns (:header(_), _)
+        and any j in 0..i { is_record(pieces[j]) }
+      :header(_) => not any j in 0..i { is_record(pieces[j]) }
+      :call(_) | :trailer(_) | :damaged(_) => not is_closed
+    }
+  }
+}
+
+spec fn has_room(piece: Piece) -> Bool {
+  piece.content is not :call(_) or piece.end - piece.start >= records.min_call_size
+}
