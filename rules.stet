@@ -61,3 +61,20 @@ spec fn ends_in_the_right_place(batch: [u8], pieces: [Piece]) -> Bool {
 spec fn has_room(piece: Piece) -> Bool {
   piece.content is not :call(_) or piece.end - piece.start >= records.min_call_size
 }
+
+spec fn billed_seconds(piece: Piece) -> Int {
+  if piece.content is :call(call) { call.seconds } else { 0 }
+}
+
+spec fn is_fair_comparison(comparison: Comparison, pieces: [Piece], found: Totals) -> Bool {
+  match comparison {
+    :no_trailer => every piece in pieces { piece.content is not :trailer(_) }
+    :agrees => any piece in pieces { piece.content is :trailer(stated) and stated == found }
+    :differs(gap) => any piece in pieces {
+      piece.content is :trailer(stated)
+        and stated != found
+        and stated.calls == found.calls + gap.calls
+        and stated.seconds == found.seconds + gap.seconds
+    }
+  }
+}

@@ -49,6 +49,11 @@ export fn salvage(batch: [u8]) -> Report {
   claim every piece in result.pieces { is_outside(piece) or hides_no_record(batch, piece) }
   claim ends_in_the_right_place(batch, result.pieces)
 
+  // **Totals.** They agree only if the calls that are returned add up to the trailer's.
+  claim result.found.calls == result.pieces.count(piece => piece.content is :call(_))
+  claim result.found.seconds == result.pieces.sum(billed_seconds)
+  claim is_fair_comparison(result.comparison, result.pieces, result.found)
+
   pieces = split(batch)
   found = add_up(pieces, batch.size)
   comparison = compare(pieces, found)
@@ -154,6 +159,8 @@ fn end_of_padding(batch: [u8], start: Size) -> Size {
 
 fn add_up(pieces: [Piece], size: Size) -> Totals {
   proved require size <= 1 << 48, is_tiling(pieces, size), every piece in pieces { has_room(piece) }
+  claim result.calls == pieces.count(piece => piece.content is :call(_))
+  claim result.seconds == pieces.sum(billed_seconds)
 
   var totals = Totals { calls: 0, seconds: 0 }
   for i, piece in pieces {
@@ -170,6 +177,8 @@ fn add_up(pieces: [Piece], size: Size) -> Totals {
 }
 
 fn compare(pieces: [Piece], found: Totals) -> Comparison {
+  claim is_fair_comparison(result, pieces, found)
+
   for piece in reverse pieces {
     :trailer(stated) = piece.content else continue
     if stated == found { return :agrees }
