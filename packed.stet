@@ -7,6 +7,7 @@ export const max_digits = 20
 // A phone number as it was dialed. `digits` holds ASCII for 0 to 9, * and #, and always has a zero
 // byte after them, so it can be used as a C string.
 pub data PhoneNumber { digits: [u8; max_digits + 1], size: Size }
+  where 1 <= size <= max_digits and digits[size] == 0
 
 // An instant, and the zone of the switch's clock then, which pricing by time of day needs.
 pub data LocalTime { unix_seconds: Int, utc_offset_minutes: Int }
@@ -57,9 +58,24 @@ pub fn local_time(bytes: [u8]) -> LocalTime? {
 // padding nor a record's tag ends with that sign, so they can't complete a duration that was cut
 // short.
 pub fn duration(bytes: [u8]) -> Seconds? {
+  claim if result is some(seconds) { spells_duration(bytes, seconds) }
+  claim every seconds: Seconds {
+    if spells_duration(bytes, seconds) { result == seconds }
+  }
+
   [a, b, c, d] = bytes else return none
   if a >> 4 != 0 or d & 0xF != plus_sign { return none }
   clock_seconds(straddling(a, b), straddling(b, c), straddling(c, d))
+}
+
+// Whether these bytes are how a switch writes this duration.
+pub spec fn spells_duration(bytes: [u8], seconds: Int) -> Bool {
+  (h, m, s) = (seconds / 3600, seconds / 60 % 60, seconds % 60)
+  bytes.size == 4
+    and bytes[0] == h / 10
+    and bytes[1] == h % 10 * 16 + m / 10
+    and bytes[2] == m % 10 * 16 + s / 10
+    and bytes[3] == s % 10 * 16 + 0xC
 }
 
 // Returns the two halves that meet where these bytes do.

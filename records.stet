@@ -130,6 +130,10 @@ pub fn parse(batch: [u8], start: Size) -> (Record, Size) fails Problem {
   require start < batch.size
   claim if succeeds { start < result.1 <= batch.size }
   claim if succeeds and result.0 is :call(_) { result.1 - start >= min_call_size }
+  claim if succeeds and result.0 is :call(call) {
+    has_duration(batch, start, result.1, call.seconds)
+  }
+
   claim if succeeds { is_record_tag(batch[start]) }
   claim never fails :after_trailer | :another_batch
 
@@ -145,6 +149,13 @@ pub fn parse(batch: [u8], start: Size) -> (Record, Size) fails Problem {
   }
 
   (record, reader.at)
+}
+
+// Whether this duration is spelled out between `start` and `end`.
+pub spec fn has_duration(batch: [u8], start: Int, end: Int, seconds: Int) -> Bool {
+  0 <= start
+    and end <= batch.size
+    and any at in start..end - 3 { packed.spells_duration(batch[at..at + 4], seconds) }
 }
 
 fn read_header(edit reader: Reader) -> Header fails Problem {
@@ -166,6 +177,10 @@ fn read_trailer(edit reader: Reader) -> Totals fails Problem {
 }
 
 fn read_call(edit reader: Reader) -> Call fails Problem {
+  claim if succeeds {
+    has_duration(old reader.bytes, old reader.at, reader.at, result.seconds)
+  }
+
   var fields = enter(reader, :call)
   sequence = read_natural(edit fields, :sequence)
   (calling, called) = read_parties(edit fields)
@@ -185,6 +200,10 @@ fn read_parties(edit reader: Reader) -> (PhoneNumber, PhoneNumber) fails Problem
 }
 
 fn read_timing(edit reader: Reader) -> (LocalTime, Seconds) fails Problem {
+  claim if succeeds {
+    has_duration(old reader.bytes, old reader.at, reader.at, result.1)
+  }
+
   var fields = enter(reader, :timing)
   start = packed.local_time(read_field(edit fields, :start_time)) else fail :invalid(:start_time)
   seconds = packed.duration(read_field(edit fields, :duration)) else fail :invalid(:duration)

@@ -45,6 +45,13 @@ export fn salvage(batch: [u8]) -> Report {
   claim is_tiling(result.pieces, batch.size)
   claim every piece in result.pieces { holds_its_content(batch, piece) }
 
+  // **No duration is filled in.** Each call's is spelled out in its own bytes.
+  claim every piece in result.pieces {
+    if piece.content is :call(call) {
+      records.has_duration(batch, piece.start, piece.end, call.seconds)
+    }
+  }
+
   // **Nothing is held up.** Within the batch, each intact record is a piece of its own.
   claim every piece in result.pieces { is_outside(piece) or hides_no_record(batch, piece) }
   claim ends_in_the_right_place(batch, result.pieces)
