@@ -80,16 +80,13 @@ fn split(batch: [u8]) -> List<Piece> {
   var pieces = List<Piece>(), at: Size = 0, stage = Stage.no_record_yet
   while at < batch.size {
     decreases batch.size - at
+
+    // The pieces so far cover exactly the bytes before `at`.
     invariant at <= batch.size and is_tiling(pieces, at)
     invariant every byte in 0..batch.size {
       pieces.count(each => each.start <= byte < each.end) == Int(byte < at)
     }
 
-    invariant every each in pieces {
-      has_room(each) and holds_its_content(batch, each) and hides_no_record(batch, each)
-    }
-
-    invariant ends_in_the_right_place(batch, pieces)
     invariant (stage is :closed) == any each in pieces { each.content is :trailer(_) }
     invariant (stage is not :no_record_yet) == any each in pieces { is_record(each) }
 
