@@ -2,7 +2,7 @@
 
 ## Open questions
 - **What is the switch's real layout?** SPEC.md calls it made-up and doesn't give it, so this
-  project defines one.
+  project defines one, in README.md.
 - **Should calls beyond the end of a batch be billed?** Calls after the trailer, or after a second
   header, may be left over from an older file and already billed. So they are reported as one
   damaged range, which the loader can pass in again as a batch of its own.
@@ -17,3 +17,12 @@
 4. Damage to one record never holds up an intact call elsewhere in the batch.
 5. The totals are said to agree only if the calls returned add up to the trailer's count and seconds.
 6. No batch, however damaged, crashes or hangs the loader.
+
+## Other rules
+- A damaged range may cover several records, and any padding after them. Its reason is the problem
+  with the record at its first byte.
+- A batch with no header or no trailer still gives its calls. A damaged trailer counts as none.
+- A release cause that's out of range is reported as unreadable, and its call is still returned.
+- A call of zero seconds is a call like any other.
+- A time's seconds run from 00 to 59, so a leap second is invalid. Any year from 0000 to 9999 is
+  accepted, since the library doesn't know today's date.

@@ -1,3 +1,109 @@
 # Damaged Call Record Salvager
-A library for a C loader. It decodes a batch of BER call records, finds its footing after damage,
-and accounts for every byte. SPEC.md is the brief, and NOTES.md has the rules.
+A library for a C loader. It decodes a phone switch's batch of BER call records, searches past damage
+for the next believable record, and accounts for every byte. It returns the calls, the damaged ranges
+and a comparison with the trailer's totals. Files and pricing stay with the loader.
+
+## Try it
+Build the library and the small loader in hosts/c, and give it a batch that has one bad length.
+
+```sh
+stet release --lib c salvager.stet -o dist/c
+cc -O2 -iquote dist/c hosts/c/loader.c dist/c/*.c dist/c/libsalvager.a -pthread -o dist/loader
+sed 's/#.*//' examples/damaged.hex | xxd -r -p > dist/damaged.ber
+dist/loader dist/damaged.ber
+```
+```text
+0..9 header: switch 7, batch 300
+9..49 call 1: 5550100 to 1234 at 2027-01-06T09:30:15+01:00 for 125 s, cause 16
+49..86 damaged: the call record has a bad length or is cut short
+86..130 call 3: 5550102 to *100# at 2027-01-06T03:32:00-05:00 for 3600 s
+130..134 padding
+134..143 trailer: 3 calls, 3765 s
+found 2 calls, 3725 s: the trailer differs by +1 calls, +40 s
+```
+The loader exits with 0 if there's no damage and the trailer agrees, with 1 otherwise, and with 2 if
+it can't do its job, as when the file can't be read.
+
+## Call it from C
+`salvage` accepts any bytes, keeps no state, and splits the batch into *pieces*, in order. Each is a
+header, a call, a trailer, a padding run or a damaged range. dist/c/salvager.h describes the types.
+
+```c
+#include "salvager.h"
+
+void bill(const salvager_Call *call);
+void hold(const uint8_t *bytes, size_t size, const salvager_Problem *why);
+
+// Returns whether the calls that were billed add up to the trailer's totals.
+bool load(const uint8_t *bytes, size_t size) {
+  salvager_Report report = salvager_salvage((salvager_Bytes){bytes, size});
+  for (size_t i = 0; i < report.pieces.size; i++) {
+    const salvager_Piece *piece = &report.pieces.data[i];
+    if (piece->content.kind == salvager_Content_call) bill(&piece->content.call);
+    if (piece->content.kind == salvager_Content_damaged)
+      hold(bytes + piece->start, piece->end - piece->start, &piece->content.damaged);
+  }
+
+  bool agrees = report.comparison.kind == salvager_Comparison_agrees;
+  salvager_drop_Report(&report);
+  return agrees;
+}
+```
+`salvager_describe` words a problem for a log. If memory runs out, `salvager_salvage` aborts, while
+`salvager_try_salvage` returns a status, as hosts/c/loader.c shows. A piece takes 128 bytes, and a
+million calls took 0.15 s on one core.
+
+## The layout
+A batch is a header, calls and a trailer, one after another, with any runs of `00` or `FF` between
+them. Fields come in the order shown. A length may be short, long, or in a constructed element
+indefinite. examples/damaged.hex is a worked example.
+
+```text
+E1 header
+   80 switch id          integer
+   81 batch number       integer
+E2 call
+   82 sequence number    integer
+   A3 parties
+      84 calling number  phone number
+      85 called number   phone number
+   A6 timing
+      87 start time      time
+      88 duration        duration
+   89 release cause      integer from 1 to 127, optional
+E3 trailer
+   8A call count         integer
+   8B total seconds      integer
+```
+Any of the three records may end with vendor fields, which are skipped. Their tags rise from `90` to
+`9E`, and each holds up to 255 bytes.
+
+| Value | Encoding | Example |
+|-|-|-|
+| integer | 1 to 8 bytes, not negative | `01 2C` is 300 |
+| phone number | 1 to 20 digits, low half of each byte first. A is `*`, B is `#`, and F fills an odd last half | `10 F2` is 012 |
+| time | Packed YYYYMMDDhhmmss in local time, ASCII `+` or `-`, and the zone's hhmm, up to 1400 | `20 27 01 06 09 30 15 2B 01 00` |
+| duration | Packed 0hhmmss, and then the sign C | `00 10 20 3C` is 1:02:03 |
+
+A record is *believable* if its lengths agree, its required fields all validate, and no other such
+record begins inside it. There's no checksum, so damage that turns one valid digit into another goes
+unseen, unless it changes the totals. A record that's wholly wiped to `00` or `FF` reads as padding,
+and only the totals show that.
+
+## What's proved
+For every input:
+- Every byte is in exactly one piece, and the pieces are in order. Padding holds only `00` and `FF`.
+- Each header, call and trailer is what the record parser accepts at that place. A damaged range
+  ends only at a believable record, or at the end of the input.
+- Each call's duration is spelled out in that call's own bytes, so none is filled in.
+- Every believable record is returned, unless it comes after the trailer or in a later batch. No
+  record is returned from after the trailer, and a header is returned only as the first record.
+- The totals found are those of the calls returned. The trailer is said to agree exactly when both
+  of its totals match, and otherwise the difference is exact.
+- `salvage` ends, and can't panic short of running out of memory. A phone number ends in a zero byte.
+
+## What's only tested
+That the record parser accepts just what the layout allows, takes each value from the right field,
+and decodes integers, phone numbers and times rightly. Those are tested by examples, and against a
+plain model on damaged batches. Also only tested are the reason that's given for damage, the C loader,
+and that the search stays quick on 16 MB of near misses.
