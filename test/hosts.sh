@@ -1,5 +1,6 @@
 #!/bin/sh
-# Builds the library and the C loader, and tests them together. It runs in the package's folder.
+# Builds the library and the C loader, and tests them and the example in README.md. It runs in the
+# package's folder.
 set -eu
 
 stet build --lib c salvager.stet -o dist/c
