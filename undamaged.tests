@@ -1,0 +1,84 @@
+// Checks that a batch with no damage gives back just what was written.
+
+import ./helpers { call_bytes, element, header_bytes, hex, trailer_bytes }
+import ./records { Totals }
+import ./salvager { Content, Piece, Report, salvage }
+import ./writer { Padding, WrittenCall, WrittenPair }
+
+// The bytes written so far, and the pieces that they should be read as.
+type Batch { bytes: List<u8> = [], pieces: List<Piece> = [] }
+
+fn Batch.add(edit self, bytes: [u8], content: Content) {
+  if bytes.is_empty() { return }
+  @pieces.push(Piece { start: @bytes.size, end: @bytes.size + bytes.size, content })
+  @bytes.extend(bytes)
+}
+
+test "an undamaged batch gives back just what was written" (
+  header: WrittenPair,
+  calls: List<(WrittenCall, Padding)>,
+  trailer: WrittenPair,
+  padding: [Padding; 3],
+) {
+  var batch = Batch {}
+  batch.add(padding[0].bytes(), :padding)
+  batch.add(header.header_bytes(), header.header())
+  batch.add(padding[1].bytes(), :padding)
+  for (call, after) in calls {
+    batch.add(call.bytes(), :call(call.expected()))
+    batch.add(after.bytes(), :padding)
+  }
+
+  found = Totals { calls: calls.size, seconds: calls.sum(((call, _)) => call.expected().seconds) }
+  truthful = trailer.stating(found)
+  batch.add(truthful.trailer_bytes(), :trailer(found))
+  batch.add(padding[2].bytes(), :padding)
+  expect salvage(batch.bytes) == Report { pieces: batch.pieces, found, comparison: :agrees }
+}
+
+test "so does a trailer with any totals" (trailer: WrittenPair) {
+  bytes = trailer.trailer_bytes()
+  expect salvage(bytes).pieces == [Piece { start: 0, end: bytes.size, content: trailer.trailer() }]
+}
+
+// The rest are about the one exception, which is a record whose values spell another record. That's
+// too rare to be drawn. NOTES.md has the question for the owner.
+
+fn label(piece: Piece) -> Text {
+  match piece.content {
+    :header(_) => "header"
+    :call(call) => "call {call.sequence}"
+    :trailer(_) => "trailer"
+    :padding => "padding"
+    :damaged(problem) => salvager.describe(problem)
+  }
+}
+
+fn outline(batch: [u8]) -> Text { salvage(batch).pieces.map(label).join(", ") }
+
+fn call_holding(vendor_field: [u8]) -> List<u8> {
+  element(0xE2, call_bytes(1, 60)[2..] + element(0x90, vendor_field))
+}
+
+test "a call that holds a call can't be told from one that lost its end, so it's damage" {
+  second = call_bytes(2, 60)
+  whole = call_holding(List.filled(second.size, u8(7)))
+  expect whole[..whole.size - second.size] + second == call_holding(second)
+  expect outline(call_holding(second)) == "another record begins inside this one, call 2"
+}
+
+test "a header or a trailer inside a call ends the batch, and the rest is reported" {
+  expect outline(concat([header_bytes(), call_holding(trailer_bytes(0, 0)), call_bytes(2, 60)]))
+    == "header, another record begins inside this one, trailer, comes after the trailer"
+  expect outline(concat([header_bytes(), call_holding(header_bytes()), call_bytes(2, 60)]))
+    == "header, another record begins inside this one, a header begins another batch"
+}
+
+test "a sequence number and a calling number can spell a trailer between them" {
+  // The trailer is E3 0A, 8A 05 00 A3 08 84 03 and 8B 01 00. The calling number is #81000.
+  parties = hex("A3 08 84 03 8B 01 00 85 01 21")
+  timing = hex("A6 12 87 0A 20 27 01 06 09 30 15 2B 01 00 88 04 00 00 20 5C")
+  call = element(0xE2, concat([hex("82 06 00 E3 0A 8A 05 00"), parties, timing]))
+  expect records.parse(call, 0) succeeds
+  expect outline(call) == "another record begins inside this one, trailer, comes after the trailer"
+}
