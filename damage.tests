@@ -5,6 +5,7 @@ import ./model
 import ./packed { PhoneNumber, Seconds }
 import ./records { Call }
 import ./salvager { Content, salvage }
+import ./writer { Padding, WrittenCall, WrittenPair }
 
 fn digits(number: PhoneNumber) -> Text { number.digits[..number.size].utf8_lossy() }
 
@@ -30,22 +31,10 @@ fn expect_model_agrees(batch: [u8]) {
   expect found == model.pieces(batch)
 }
 
-table Extra | fields: Str {
-  nothing   | ""
-  cause     | "89 01 10"
-  vendor    | "89 01 10 93 02 E2 00 9E 00"
-}
-
-data Written { seconds: Seconds, form: Form, extra: Extra, is_padded: Bool }
+data Written { call: WrittenCall, padding: Padding }
 type Calls = List<Written> where it.size <= 6
 
-// Call i has the sequence number i.
-fn call_records(calls: [Written]) -> List<List<u8>> {
-  List.filled_by(calls.size, i => {
-    record = call_bytes(i, calls[i].seconds, calls[i].form, calls[i].extra.fields)
-    record + List.filled(3 * Int(calls[i].is_padded), u8(0))
-  })
-}
+fn Written.bytes(self) -> List<u8> { @call.bytes() + @padding.bytes() }
 
 type Kind = overwrite | delete | insert | repeat
 data Fault { kind: Kind, place: u16, size: u8, value: u8 }
@@ -64,9 +53,14 @@ fn Fault.apply(self, bytes: [u8]) -> List<u8> {
   concat([bytes[..start], middle, bytes[end..]])
 }
 
-test "a damaged batch is read as the model reads it" (calls: Calls, faults: List<Fault>) {
-  var batch =
-    concat([header_bytes(), call_records(calls).flat_map(bytes => bytes), trailer_bytes(1, 2)])
+test "a damaged batch is read as the model reads it" (
+  header: WrittenPair,
+  calls: Calls,
+  trailer: WrittenPair,
+  faults: List<Fault>,
+) {
+  set_time_limit(120s)
+  var batch = header.header_bytes() + calls.flat_map(call => call.bytes()) + trailer.trailer_bytes()
   expect_model_agrees(batch)
   for fault in faults.first_items(6) {
     batch = fault.apply(batch)
@@ -79,7 +73,7 @@ test "so is a batch with any one bit flipped, or any one byte lost" {
   form = each(Form.all)
   batch = concat([
     header_bytes(form),
-    call_bytes(1, 3599, form, Extra.vendor.fields),
+    call_bytes(1, 3599, form, "89 01 10 93 02 E2 00 9E 00"),
     call_bytes(2, 0),
     trailer_bytes(2, 3599, form),
   ])
@@ -98,21 +92,21 @@ test "damage to one call costs no other" (
   third: Written,
   fault: Fault,
 ) {
-  [before, victim, after] = call_records([first, second, third]) else panic("three were written")
-  pieces = salvage(concat([before, fault.apply(victim), after])).pieces
-  expect pieces[0].content is :call(call) and call.sequence == 0 and call.seconds == first.seconds
+  pieces = salvage(concat([first.bytes(), fault.apply(second.bytes()), third.bytes()])).pieces
+  expect pieces[0].content == :call(first.call.expected())
 
   last = try pieces.last_where(piece => piece.content is not :padding)
-  expect last.content is :call(next) and next.sequence == 2 and next.seconds == third.seconds
+  expect last.content == :call(third.call.expected())
 }
 
 test "a call whose end was lost or wiped is never billed for another duration" (written: Written) {
-  [record, next] = call_records([written, written]) else panic("two were written")
+  set_time_limit(120s)
+  record = written.bytes()
   for size in 0..record.size {
     lost = record.size - size
     for filling in [List<u8>(), List.filled(lost, u8(0)), List.filled(lost, u8(0xFF))] {
-      for piece in salvage(concat([record[..size], filling, next])).pieces {
-        if piece.content is :call(call) { expect call.seconds == written.seconds }
+      for piece in salvage(concat([record[..size], filling, record])).pieces {
+        if piece.content is :call(call) { expect call.seconds == written.call.expected().seconds }
       }
     }
   }
