@@ -11,7 +11,8 @@ spec fn is_tiling(pieces: [Piece], end: Int) -> Bool {
     and (every i in 1..pieces.size { pieces[i].start == pieces[i - 1].end })
 }
 
-// A record is what its own bytes validate as, and damage ends only where one does.
+// A record is what its own bytes validate as, and damage ends only where one does. Padding takes in
+// the whole of its run, and damage never begins with it.
 spec fn holds_its_content(batch: [u8], piece: Piece) -> Bool {
   if not piece.start < piece.end <= batch.size { return false }
   match piece.content {
@@ -24,8 +25,29 @@ spec fn holds_its_content(batch: [u8], piece: Piece) -> Bool {
     :trailer(totals) => records.parse(batch, piece.start) returns (:trailer(parsed), end)
       and parsed == totals
       and end == piece.end
-    :padding => every at in piece.start..piece.end { batch[at] is 0x00 | 0xFF }
-    :damaged(_) => piece.end == batch.size or records.is_intact(batch, piece.end)
+    :padding => is_blank(batch, piece.start, piece.end) and not is_blank_at(batch, piece.end)
+    :damaged(_) => not is_blank_at(batch, piece.start)
+      and (piece.end == batch.size or records.is_intact(batch, piece.end))
+  }
+}
+
+spec fn is_blank_at(batch: [u8], at: Int) -> Bool {
+  0 <= at < batch.size and batch[at] is 0x00 | 0xFF
+}
+
+spec fn is_blank(batch: [u8], start: Int, end: Int) -> Bool {
+  every at in start..end { is_blank_at(batch, at) }
+}
+
+// Wherever only 00 and FF lie between two records, they are one piece, which is padding.
+spec fn has_padding_between_records(batch: [u8], pieces: [Piece]) -> Bool {
+  every j, later in pieces {
+    every i in 0..j {
+      (start, end) = (pieces[i].end, later.start)
+      if is_record(pieces[i]) and is_record(later) and start < end and is_blank(batch, start, end) {
+        j == i + 2 and pieces[i + 1] == Piece { start, end, content: :padding }
+      }
+    }
   }
 }
 

@@ -1,6 +1,6 @@
 // Splits a batch of call records into what can be billed and what can't.
 
-part rules
+part rules, lemmas
 
 // A panic would abort the loader. This covers the modules that are imported too.
 must not panic
@@ -45,6 +45,9 @@ export fn salvage(batch: [u8]) -> Report {
   claim is_tiling(result.pieces, batch.size)
   claim every piece in result.pieces { holds_its_content(batch, piece) }
 
+  // **Padding** between two records is one run, and is never called damage.
+  claim has_padding_between_records(batch, result.pieces)
+
   // **No duration is filled in.** Each call's is spelled out in its own bytes.
   claim every piece in result.pieces {
     if piece.content is :call(call) {
@@ -62,6 +65,7 @@ export fn salvage(batch: [u8]) -> Report {
   claim is_fair_comparison(result.comparison, result.pieces, result.found)
 
   pieces = split(batch)
+  proof padding_is_one_run(batch, pieces)
   found = add_up(pieces, batch.size)
   comparison = compare(pieces, found)
   Report { pieces, found, comparison }
