@@ -1,6 +1,8 @@
 // Reads the framing of BER (ITU-T X.690): a tag, a length, and contents that may hold more of the
 // same. It accepts every form of length. Tags are one byte, since the layout has no others.
 
+import ./layout
+
 const long_form: u8 = 0x80
 const reserved_length: u8 = 0xFF
 
@@ -86,6 +88,9 @@ fn Reader.definite_contents(self) -> (Size, Size)? {
 
 // Decodes the contents of an INTEGER that isn't negative and has at most eight bytes.
 pub fn natural(contents: [u8]) -> Natural? {
+  claim (result is not none) == layout.is_integer(contents)
+  claim if result is some(value) { value == big_endian(contents) }
+
   if not 1 <= contents.size <= 8 or contents[0] >= 0x80 { return none }
 
   var padded = [u8(0); 8]

@@ -1,6 +1,7 @@
 // Decodes the values that are packed two digits to a byte: phone numbers, times and durations.
 
 import time
+import ./layout
 
 export const max_digits = 20
 
@@ -25,6 +26,9 @@ const max_offset_minutes = 14 * 60
 // Decodes telephony BCD, in which the low half of each byte comes first, and a filler takes the
 // last half if the number of digits is odd.
 pub fn phone_number(bytes: [u8]) -> PhoneNumber? {
+  claim (result is not none) == layout.is_phone_number(bytes)
+  claim if result is some(number) { layout.spells_phone_number(bytes, number) }
+
   if not 1 <= bytes.size <= max_digits / 2 { return none }
   size = 2 * bytes.size - Int(bytes[bytes.size - 1] >> 4 == filler)
 
@@ -39,6 +43,9 @@ pub fn phone_number(bytes: [u8]) -> PhoneNumber? {
 
 // Decodes YYYYMMDDhhmmss in local time, then an ASCII + or -, and then the zone's offset as hhmm.
 pub fn local_time(bytes: [u8]) -> LocalTime? {
+  claim (result is not none) == layout.is_time(bytes)
+  claim if result is some(local) { layout.spells_time(bytes, local) }
+
   [century, year, month, day, hour, minute, second, sign, zone_hours, zone_minutes] =
     bytes else return none
 
@@ -58,24 +65,15 @@ pub fn local_time(bytes: [u8]) -> LocalTime? {
 // padding nor a record's tag ends with that sign, so they can't complete a duration that was cut
 // short.
 pub fn duration(bytes: [u8]) -> Seconds? {
-  claim if result is some(seconds) { spells_duration(bytes, seconds) }
+  claim (result is not none) == layout.is_duration(bytes)
+  claim if result is some(seconds) { layout.spells_duration(bytes, seconds) }
   claim every seconds: Seconds {
-    if spells_duration(bytes, seconds) { result == seconds }
+    if layout.spells_duration(bytes, seconds) { result == seconds }
   }
 
   [a, b, c, d] = bytes else return none
   if a >> 4 != 0 or d & 0xF != plus_sign { return none }
   clock_seconds(straddling(a, b), straddling(b, c), straddling(c, d))
-}
-
-// Whether these bytes are how a switch writes this duration.
-pub spec fn spells_duration(bytes: [u8], seconds: Int) -> Bool {
-  (h, m, s) = (seconds / 3600, seconds / 60 % 60, seconds % 60)
-  bytes.size == 4
-    and bytes[0] == h / 10
-    and bytes[1] == h % 10 * 16 + m / 10
-    and bytes[2] == m % 10 * 16 + s / 10
-    and bytes[3] == s % 10 * 16 + 0xC
 }
 
 // Returns the two halves that meet where these bytes do.

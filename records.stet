@@ -1,6 +1,7 @@
 // Reads one record and validates its fields. README.md has the layout.
 
 import ./ber { Natural, Reader }
+import ./layout
 import ./packed { LocalTime, PhoneNumber, Seconds }
 
 // The parts of the layout. No two share a tag, so one can't pass for another after a bad length.
@@ -155,7 +156,7 @@ pub fn parse(batch: [u8], start: Size) -> (Record, Size) fails Problem {
 pub spec fn has_duration(batch: [u8], start: Int, end: Int, seconds: Int) -> Bool {
   0 <= start
     and end <= batch.size
-    and any at in start..end - 3 { packed.spells_duration(batch[at..at + 4], seconds) }
+    and any at in start..end - 3 { layout.spells_duration(batch[at..at + 4], seconds) }
 }
 
 fn read_header(edit reader: Reader) -> Header fails Problem {

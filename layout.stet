@@ -1,0 +1,84 @@
+// The layout in README.md, in terms that claims can use. None of this is compiled. It's what the
+// code is proved against, so it calls none of the library's functions, and uses none of its
+// constants. Keep it that way, or one slip would change both.
+
+import time
+import ./packed { LocalTime, PhoneNumber }
+
+// ---- Values ----
+
+// An integer's value is `big_endian(bytes)`.
+pub spec fn is_integer(bytes: [u8]) -> Bool { 1 <= bytes.size <= 8 and bytes[0] < 0x80 }
+
+// Half `i` of a phone number, counting the low half of each byte first.
+spec fn key(bytes: [u8], i: Int) -> Int {
+  byte = bytes.get(i / 2) else return 0xF
+  if i % 2 == 0 { byte % 16 } else { byte / 16 }
+}
+
+spec fn key_count(bytes: [u8]) -> Int {
+  halves = 2 * bytes.size
+  if key(bytes, halves - 1) == 0xF { halves - 1 } else { halves }
+}
+
+spec fn key_label(value: Int) -> Int {
+  if value == 0xA { '*' } else if value == 0xB { '#' } else { '0' + value }
+}
+
+pub spec fn is_phone_number(bytes: [u8]) -> Bool {
+  1 <= key_count(bytes) <= 20 and every i in 0..key_count(bytes) { key(bytes, i) <= 0xB }
+}
+
+pub spec fn spells_phone_number(bytes: [u8], number: PhoneNumber) -> Bool {
+  number.size == key_count(bytes)
+    and every i in 0..number.size { number.digits[i] == key_label(key(bytes, i)) }
+}
+
+spec fn is_decimal(byte: u8) -> Bool { byte / 16 <= 9 and byte % 16 <= 9 }
+
+spec fn decimal(byte: u8) -> Int { byte / 16 * 10 + byte % 16 }
+
+// The time that these bytes spell, as its seconds since 1970 in UTC and its zone's minutes.
+spec fn time_in(bytes: [u8]) -> (Int, Int)? {
+  [century, year, month, day, hour, minute, second, sign, zone_hours, zone_minutes] =
+    bytes else return none
+
+  if not every i in 0..10 { i == 7 or is_decimal(bytes[i]) } { return none }
+  if hour > 0x23 or minute > 0x59 or second > 0x59 or sign is not '+' | '-' { return none }
+  if zone_minutes > 0x59 or decimal(zone_hours) * 100 + decimal(zone_minutes) > 1400 { return none }
+
+  date = try time.Date.of(decimal(century) * 100 + decimal(year), decimal(month), decimal(day))
+  zone = (decimal(zone_hours) * 60 + decimal(zone_minutes)) * if sign == '-' { -1 } else { 1 }
+  minutes = (date.day_number() * 24 + decimal(hour)) * 60 + decimal(minute) - zone
+  (minutes * 60 + decimal(second), zone)
+}
+
+pub spec fn is_time(bytes: [u8]) -> Bool { time_in(bytes) is not none }
+
+pub spec fn spells_time(bytes: [u8], local: LocalTime) -> Bool {
+  time_in(bytes) is some((seconds, zone))
+    and local.unix_seconds == seconds
+    and local.utc_offset_minutes == zone
+}
+
+// The halves are 0, h, h, m, m, s, s and C.
+pub spec fn is_duration(bytes: [u8]) -> Bool {
+  [a, b, c, d] = bytes else return false
+  a <= 9
+    and b / 16 <= 9
+    and b % 16 <= 5
+    and c / 16 <= 9
+    and c % 16 <= 5
+    and d / 16 <= 9
+    and d % 16 == 0xC
+}
+
+// Whether these bytes are how a switch writes this duration.
+pub spec fn spells_duration(bytes: [u8], seconds: Int) -> Bool {
+  (h, m, s) = (seconds / 3600, seconds / 60 % 60, seconds % 60)
+  bytes.size == 4
+    and bytes[0] == h / 10
+    and bytes[1] == h % 10 * 16 + m / 10
+    and bytes[2] == m % 10 * 16 + s / 10
+    and bytes[3] == s % 10 * 16 + 0xC
+}
