@@ -1,7 +1,7 @@
 // Reads the framing of BER (ITU-T X.690): a tag, a length, and contents that may hold more of the
 // same. It accepts every form of length. Tags are one byte, since the layout has no others.
 
-import ./layout
+import ./layout { Group }
 
 const long_form: u8 = 0x80
 const reserved_length: u8 = 0xFF
@@ -25,6 +25,11 @@ pub fn Reader.new(bytes: [u8], at: Size) -> Reader {
   Reader { bytes, at, limit: bytes.size, is_indefinite: false }
 }
 
+// What is left to read, in the layout's terms.
+pub spec fn Reader.rest(self) -> Group {
+  Group { start: @at, limit: @limit, is_indefinite: @is_indefinite }
+}
+
 pub fn Reader.has_next(self, tag: u8) -> Bool { @at < @limit and @bytes[@at] == tag }
 
 // Passes over the next element and returns its contents, or none if its length is bad. Only a
@@ -38,6 +43,11 @@ pub fn Reader.primitive(edit self) -> [u8]? {
 // Returns a reader of the next element's contents, or none if its length is bad. Pass that reader
 // to `leave` afterward.
 pub fn Reader.enter(self) -> Reader? {
+  claim (result is not none) == (layout.constructed(@bytes, @at, @limit) is not none)
+  claim if result is some(inner) {
+    inner.bytes == @bytes and layout.constructed(@bytes, @at, @limit) == inner.rest()
+  }
+
   if @limit - @at >= 2 and @bytes[@at + 1] == long_form {
     return Reader { bytes: @bytes, at: @at + 2, limit: @limit, is_indefinite: true }
   }
@@ -56,6 +66,8 @@ pub fn Reader.leave(edit self, inner: Reader) -> Bool {
 }
 
 fn Reader.end(self) -> Size? {
+  claim result == layout.group_end(@bytes, @rest(), @at)
+
   if not @is_indefinite {
     return if @at == @limit { @at } else { none }
   }
@@ -65,6 +77,12 @@ fn Reader.end(self) -> Size? {
 
 // Returns where the next element's contents start and end, if it has a definite length that fits.
 fn Reader.definite_contents(self) -> (Size, Size)? {
+  claim if layout.definite(@bytes, @at, @limit) is some(field) {
+    result is some((start, end)) and start == field.start and end == field.end
+  } else {
+    result is none
+  }
+
   if @limit - @at < 2 { return none }
   first = @bytes[@at + 1]
   if first == long_form or first == reserved_length { return none }
@@ -76,7 +94,10 @@ fn Reader.definite_contents(self) -> (Size, Size)? {
 
     // BER allows leading zeros, so it's the value that is limited and not the number of bytes.
     size = 0
-    for byte in @bytes[@at + 2..start] {
+    for i, byte in @bytes[@at + 2..start] {
+      invariant size == big_endian(@bytes[@at + 2..start][..i])
+
+      proof more_bytes_are_no_less(@bytes[@at + 2..start], i + 1)
       if size > @limit / 256 { return none }
       size = size * 256 + byte
     }
@@ -84,6 +105,14 @@ fn Reader.definite_contents(self) -> (Size, Size)? {
 
   if size > @limit - start { return none }
   (start, start + size)
+}
+
+proof fn more_bytes_are_no_less(bytes: [u8], count: Int) {
+  require 0 <= count <= bytes.size
+  claim big_endian(bytes[..count]) <= big_endian(bytes)
+  decreases bytes.size
+
+  if count < bytes.size { more_bytes_are_no_less(bytes[..bytes.size - 1], count) }
 }
 
 // Decodes the contents of an INTEGER that isn't negative and has at most eight bytes.

@@ -82,3 +82,57 @@ pub spec fn spells_duration(bytes: [u8], seconds: Int) -> Bool {
     and bytes[2] == m % 10 * 16 + s / 10
     and bytes[3] == s % 10 * 16 + 0xC
 }
+
+// ---- Framing ----
+
+// The position of an element's tag, and of its contents, which run from `start` up to `end`.
+pub spec data Field { at: Int, start: Int, end: Int }
+
+// The element at `at`, whatever its tag, if it has a definite length and ends by `limit`.
+pub spec fn definite(batch: [u8], at: Int, limit: Int) -> Field? {
+  claim if result is some(found) {
+    0 <= found.at == at and at + 2 <= found.start <= found.end <= limit <= batch.size
+  }
+
+  if not 0 <= at <= limit - 2 or limit > batch.size { return none }
+  (start, size) = match batch[at + 1] {
+    0x00..=0x7F => (at + 2, Int(batch[at + 1]))
+    0x81..=0xFE => {
+      after = at + 2 + batch[at + 1] - 0x80
+      if after > limit { return none }
+      (after, big_endian(batch[at + 2..after]))
+    }
+    else => return none
+  }
+
+  if start + size <= limit { Field { at, start, end: start + size } } else { none }
+}
+
+// The inside of a constructed element, whose fields begin at `start` and can't go past `limit`.
+pub spec data Group { start: Int, limit: Int, is_indefinite: Bool }
+
+pub spec fn constructed(batch: [u8], at: Int, limit: Int) -> Group? {
+  if 0 <= at and at + 2 <= limit <= batch.size and batch[at + 1] == 0x80 {
+    return Group { start: at + 2, limit, is_indefinite: true }
+  }
+
+  whole = try definite(batch, at, limit)
+  Group { start: whole.start, limit: whole.end, is_indefinite: false }
+}
+
+// Where a group ends, if it has nothing more after the field that ends at `at`.
+pub spec fn group_end(batch: [u8], inside: Group, at: Int) -> Int? {
+  if not inside.is_indefinite {
+    return if at == inside.limit { at } else { none }
+  }
+
+  if has_byte(batch, 0, at, inside.limit) and has_byte(batch, 0, at + 1, inside.limit) {
+    at + 2
+  } else {
+    none
+  }
+}
+
+pub spec fn has_byte(batch: [u8], byte: u8, at: Int, limit: Int) -> Bool {
+  0 <= at < limit <= batch.size and batch[at] == byte
+}
