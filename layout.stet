@@ -3,6 +3,7 @@
 // constants. Keep it that way, or one slip would change both.
 
 import time
+import ./records { Call, Header, Record, ReleaseCause, Totals }
 import ./packed { LocalTime, PhoneNumber }
 
 // ---- Values ----
@@ -135,4 +136,141 @@ pub spec fn group_end(batch: [u8], inside: Group, at: Int) -> Int? {
 
 pub spec fn has_byte(batch: [u8], byte: u8, at: Int, limit: Int) -> Bool {
   0 <= at < limit <= batch.size and batch[at] == byte
+}
+
+// ---- Records ----
+// Each of these finds the element at `at`, if it has the right tag, ends by `limit` and validates.
+
+pub spec fn field(batch: [u8], tag: u8, at: Int, limit: Int) -> Field? {
+  if has_byte(batch, tag, at, limit) { definite(batch, at, limit) } else { none }
+}
+
+pub spec fn group(batch: [u8], tag: u8, at: Int, limit: Int) -> Group? {
+  if has_byte(batch, tag, at, limit) { constructed(batch, at, limit) } else { none }
+}
+
+pub spec fn contents(batch: [u8], found: Field) -> [u8] {
+  if 0 <= found.start <= found.end <= batch.size { batch[found.start..found.end] } else { [] }
+}
+
+pub spec fn integer(batch: [u8], tag: u8, at: Int, limit: Int) -> Field? {
+  found = try field(batch, tag, at, limit)
+  if is_integer(contents(batch, found)) { found } else { none }
+}
+
+// Where the vendor fields end, if their tags rise from `tag` on. There may be none.
+pub spec fn vendor_end(batch: [u8], tag: u8, at: Int, limit: Int) -> Int? {
+  decreases 0xFF - tag
+  claim if result is some(end) { at <= end }
+
+  if tag > 0x9E { return at }
+  if not has_byte(batch, tag, at, limit) { return vendor_end(batch, tag + 1, at, limit) }
+  found = try definite(batch, at, limit)
+  if found.end - found.start <= 255 { vendor_end(batch, tag + 1, found.end, limit) } else { none }
+}
+
+// Where a record ends, if it has only vendor fields from `at` on.
+pub spec fn close_record(batch: [u8], inside: Group, at: Int) -> Int? {
+  group_end(batch, inside, try vendor_end(batch, 0x90, at, inside.limit))
+}
+
+// A constructed element that has two fields.
+pub spec data Pair { first: Field, second: Field, end: Int }
+
+pub spec fn header(batch: [u8], at: Int, limit: Int) -> Pair? {
+  inside = try group(batch, 0xE1, at, limit)
+  first = try integer(batch, 0x80, inside.start, inside.limit)
+  second = try integer(batch, 0x81, first.end, inside.limit)
+  Pair { first, second, end: try close_record(batch, inside, second.end) }
+}
+
+pub spec fn trailer(batch: [u8], at: Int, limit: Int) -> Pair? {
+  inside = try group(batch, 0xE3, at, limit)
+  first = try integer(batch, 0x8A, inside.start, inside.limit)
+  second = try integer(batch, 0x8B, first.end, inside.limit)
+  Pair { first, second, end: try close_record(batch, inside, second.end) }
+}
+
+pub spec fn parties(batch: [u8], at: Int, limit: Int) -> Pair? {
+  inside = try group(batch, 0xA3, at, limit)
+  first = try field(batch, 0x84, inside.start, inside.limit)
+  second = try field(batch, 0x85, first.end, inside.limit)
+  if not is_phone_number(contents(batch, first)) { return none }
+  if not is_phone_number(contents(batch, second)) { return none }
+  Pair { first, second, end: try group_end(batch, inside, second.end) }
+}
+
+pub spec fn timing(batch: [u8], at: Int, limit: Int) -> Pair? {
+  inside = try group(batch, 0xA6, at, limit)
+  first = try field(batch, 0x87, inside.start, inside.limit)
+  second = try field(batch, 0x88, first.end, inside.limit)
+  if not is_time(contents(batch, first)) or not is_duration(contents(batch, second)) { return none }
+  Pair { first, second, end: try group_end(batch, inside, second.end) }
+}
+
+// A release cause is optional, so only its length has to be good.
+pub spec fn cause_end(batch: [u8], at: Int, limit: Int) -> Int? {
+  if has_byte(batch, 0x89, at, limit) { (try definite(batch, at, limit)).end } else { at }
+}
+
+pub spec data CallFields { sequence: Field, parties: Pair, timing: Pair, cause: Field?, end: Int }
+
+pub spec fn call(batch: [u8], at: Int, limit: Int) -> CallFields? {
+  inside = try group(batch, 0xE2, at, limit)
+  sequence = try integer(batch, 0x82, inside.start, inside.limit)
+  numbers = try parties(batch, sequence.end, inside.limit)
+  times = try timing(batch, numbers.end, inside.limit)
+  cause = field(batch, 0x89, times.end, inside.limit)
+  end = try close_record(batch, inside, try cause_end(batch, times.end, inside.limit))
+  CallFields { sequence, parties: numbers, timing: times, cause, end }
+}
+
+// Where the record at `at` ends, if its lengths agree and its required fields all validate.
+pub spec fn record_end(batch: [u8], at: Int) -> Int? {
+  if header(batch, at, batch.size) is some(found) { return found.end }
+  if call(batch, at, batch.size) is some(found) { return found.end }
+  (try trailer(batch, at, batch.size)).end
+}
+
+// ---- What a record says ----
+
+pub spec fn spells_header(batch: [u8], fields: Pair, value: Header) -> Bool {
+  value.switch_id == big_endian(contents(batch, fields.first))
+    and value.batch_number == big_endian(contents(batch, fields.second))
+}
+
+pub spec fn spells_trailer(batch: [u8], fields: Pair, value: Totals) -> Bool {
+  value.calls == big_endian(contents(batch, fields.first))
+    and value.seconds == big_endian(contents(batch, fields.second))
+}
+
+pub spec fn spells_cause(batch: [u8], cause: Field?, value: ReleaseCause) -> Bool {
+  found = cause else return value is :absent
+  bytes = contents(batch, found)
+  if is_integer(bytes) and 1 <= big_endian(bytes) <= 127 {
+    value is :code(code) and code == big_endian(bytes)
+  } else {
+    value is :unreadable
+  }
+}
+
+pub spec fn spells_call(batch: [u8], fields: CallFields, value: Call) -> Bool {
+  value.sequence == big_endian(contents(batch, fields.sequence))
+    and spells_phone_number(contents(batch, fields.parties.first), value.calling)
+    and spells_phone_number(contents(batch, fields.parties.second), value.called)
+    and spells_time(contents(batch, fields.timing.first), value.start_time)
+    and spells_duration(contents(batch, fields.timing.second), value.seconds)
+    and spells_cause(batch, fields.cause, value.release_cause)
+}
+
+// Whether a record of this kind validates at `at`, and has each of these values in its own field.
+pub spec fn spells_record(batch: [u8], at: Int, record: Record) -> Bool {
+  match record {
+    :header(value) =>
+      header(batch, at, batch.size) is some(fields) and spells_header(batch, fields, value)
+    :call(value) =>
+      call(batch, at, batch.size) is some(fields) and spells_call(batch, fields, value)
+    :trailer(value) =>
+      trailer(batch, at, batch.size) is some(fields) and spells_trailer(batch, fields, value)
+  }
 }

@@ -129,6 +129,11 @@ fn is_record_tag(byte: u8) -> Bool { Element.header.tag <= byte <= Element.trail
 // Returns the record that begins at `start` and where it ends, if its required fields all validate.
 pub fn parse(batch: [u8], start: Size) -> (Record, Size) fails Problem {
   require start < batch.size
+  claim succeeds == (layout.record_end(batch, start) is not none)
+  claim if succeeds {
+    layout.record_end(batch, start) == result.1 and layout.spells_record(batch, start, result.0)
+  }
+
   claim if succeeds { start < result.1 <= batch.size }
   claim if succeeds and result.0 is :call(_) { result.1 - start >= min_call_size }
   claim if succeeds and result.0 is :call(call) {
@@ -160,6 +165,12 @@ pub spec fn has_duration(batch: [u8], start: Int, end: Int, seconds: Int) -> Boo
 }
 
 fn read_header(edit reader: Reader) -> Header fails Problem {
+  spec wanted = layout.header(old reader.bytes, old reader.at, old reader.limit)
+  claim succeeds == (wanted is not none)
+  claim if succeeds and wanted is some(found) {
+    reader.at == found.end and layout.spells_header(reader.bytes, found, result)
+  }
+
   var fields = enter(reader, :header)
   switch_id = read_natural(edit fields, :switch_id)
   batch_number = read_natural(edit fields, :batch_number)
@@ -169,6 +180,12 @@ fn read_header(edit reader: Reader) -> Header fails Problem {
 }
 
 fn read_trailer(edit reader: Reader) -> Totals fails Problem {
+  spec wanted = layout.trailer(old reader.bytes, old reader.at, old reader.limit)
+  claim succeeds == (wanted is not none)
+  claim if succeeds and wanted is some(found) {
+    reader.at == found.end and layout.spells_trailer(reader.bytes, found, result)
+  }
+
   var fields = enter(reader, :trailer)
   calls = read_natural(edit fields, :call_count)
   seconds = read_natural(edit fields, :total_seconds)
@@ -178,6 +195,12 @@ fn read_trailer(edit reader: Reader) -> Totals fails Problem {
 }
 
 fn read_call(edit reader: Reader) -> Call fails Problem {
+  spec wanted = layout.call(old reader.bytes, old reader.at, old reader.limit)
+  claim succeeds == (wanted is not none)
+  claim if succeeds and wanted is some(found) {
+    reader.at == found.end and layout.spells_call(reader.bytes, found, result)
+  }
+
   claim if succeeds {
     has_duration(old reader.bytes, old reader.at, reader.at, result.seconds)
   }
@@ -193,6 +216,14 @@ fn read_call(edit reader: Reader) -> Call fails Problem {
 }
 
 fn read_parties(edit reader: Reader) -> (PhoneNumber, PhoneNumber) fails Problem {
+  spec wanted = layout.parties(old reader.bytes, old reader.at, old reader.limit)
+  claim succeeds == (wanted is not none)
+  claim if succeeds and wanted is some(found) {
+    reader.at == found.end
+      and layout.spells_phone_number(layout.contents(reader.bytes, found.first), result.0)
+      and layout.spells_phone_number(layout.contents(reader.bytes, found.second), result.1)
+  }
+
   var fields = enter(reader, :parties)
   calling = packed.phone_number(read_field(edit fields, :calling)) else fail :invalid(:calling)
   called = packed.phone_number(read_field(edit fields, :called)) else fail :invalid(:called)
@@ -201,6 +232,14 @@ fn read_parties(edit reader: Reader) -> (PhoneNumber, PhoneNumber) fails Problem
 }
 
 fn read_timing(edit reader: Reader) -> (LocalTime, Seconds) fails Problem {
+  spec wanted = layout.timing(old reader.bytes, old reader.at, old reader.limit)
+  claim succeeds == (wanted is not none)
+  claim if succeeds and wanted is some(found) {
+    reader.at == found.end
+      and layout.spells_time(layout.contents(reader.bytes, found.first), result.0)
+      and layout.spells_duration(layout.contents(reader.bytes, found.second), result.1)
+  }
+
   claim if succeeds {
     has_duration(old reader.bytes, old reader.at, reader.at, result.1)
   }
@@ -213,6 +252,17 @@ fn read_timing(edit reader: Reader) -> (LocalTime, Seconds) fails Problem {
 }
 
 fn read_release_cause(edit reader: Reader) -> ReleaseCause fails Problem {
+  spec wanted = layout.cause_end(old reader.bytes, old reader.at, old reader.limit)
+  claim succeeds == (wanted is not none)
+  claim if succeeds and wanted is some(found) {
+    reader.at == found
+      and layout.spells_cause(
+        reader.bytes,
+        layout.field(reader.bytes, 0x89, old reader.at, reader.limit),
+        result,
+      )
+  }
+
   if not reader.has_next(Element.release_cause.tag) { return :absent }
   code = ber.natural(read_field(edit reader, :release_cause)) else return :unreadable
   if 1 <= code <= 127 { :code(u8(code)) } else { :unreadable }
@@ -221,7 +271,13 @@ fn read_release_cause(edit reader: Reader) -> ReleaseCause fails Problem {
 // Each tag comes at most once, so trying a position takes a bounded time, whatever follows it. That
 // keeps a search through damage linear.
 fn skip_vendor_fields(edit reader: Reader) fails Problem {
+  spec wanted = layout.vendor_end(old reader.bytes, 0x90, old reader.at, old reader.limit)
+  claim succeeds == (wanted is not none)
+  claim if succeeds and wanted is some(found) { reader.at == found }
+
   for tag in Element.vendor_field.tag..=last_vendor_tag {
+    invariant layout.vendor_end(reader.bytes, tag, reader.at, reader.limit) == wanted
+
     if not reader.has_next(tag) { continue }
     contents = reader.primitive() else fail :bad_length(:vendor_field)
     if contents.size > max_vendor_field_size { fail :bad_length(:vendor_field) }
@@ -229,10 +285,22 @@ fn skip_vendor_fields(edit reader: Reader) fails Problem {
 }
 
 fn read_natural(edit reader: Reader, element: Element) -> Natural fails Problem {
+  spec wanted = layout.integer(old reader.bytes, element.tag, old reader.at, old reader.limit)
+  claim succeeds == (wanted is not none)
+  claim if succeeds and wanted is some(found) {
+    reader.at == found.end and result == big_endian(layout.contents(reader.bytes, found))
+  }
+
   ber.natural(read_field(edit reader, element)) else fail :invalid(element)
 }
 
 fn read_field(edit reader: Reader, element: Element) -> [u8] fails Problem {
+  spec wanted = layout.field(old reader.bytes, element.tag, old reader.at, old reader.limit)
+  claim succeeds == (wanted is not none)
+  claim if succeeds and wanted is some(found) {
+    reader.at == found.end and result == layout.contents(reader.bytes, found)
+  }
+
   if not reader.has_next(element.tag) { fail :missing(element) }
   reader.primitive() else fail :bad_length(element)
 }
