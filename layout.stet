@@ -232,6 +232,12 @@ pub spec fn record_end(batch: [u8], at: Int) -> Int? {
   (try trailer(batch, at, batch.size)).end
 }
 
+// Whether the record at `start` is believable: it validates, and none that does begins inside it.
+pub spec fn is_intact(batch: [u8], start: Int) -> Bool {
+  record_end(batch, start) is some(end)
+    and every at in start + 1..end { record_end(batch, at) is none }
+}
+
 // ---- What a record says ----
 
 pub spec fn spells_header(batch: [u8], fields: Pair, value: Header) -> Bool {
@@ -273,4 +279,14 @@ pub spec fn spells_record(batch: [u8], at: Int, record: Record) -> Bool {
     :trailer(value) =>
       trailer(batch, at, batch.size) is some(fields) and spells_trailer(batch, fields, value)
   }
+}
+
+// Whether the record at `start` is a call whose timing group has a duration field, which lies
+// before `end` and spells these seconds.
+pub spec fn has_duration(batch: [u8], start: Int, end: Int, seconds: Int) -> Bool {
+  fields = call(batch, start, batch.size) else return false
+  duration = fields.timing.second
+  start < duration.at < duration.start < duration.end <= end <= batch.size
+    and has_byte(batch, 0x88, duration.at, end)
+    and spells_duration(contents(batch, duration), seconds)
 }

@@ -83,19 +83,12 @@ pub data Totals { calls: Natural, seconds: Natural }
 
 pub type Record = header(Header) | call(Call) | trailer(Totals)
 
-// Whether a record at `start` validates, and has no other that does beginning inside it.
-pub spec fn is_intact(batch: [u8], start: Int) -> Bool {
-  0 <= start < batch.size
-    and parse(batch, start) returns (_, end)
-    and every at in start + 1..end { not parse(batch, at) succeeds }
-}
-
 // Returns the record that begins at `start` and where it ends, if it can be believed. One that has
 // lost bytes, or has too long a length, can still validate by taking in what follows it. The record
 // that follows is then the one to believe.
 pub fn believable(batch: [u8], start: Size) -> (Record, Size) fails Problem {
   require start < batch.size
-  claim succeeds == is_intact(batch, start)
+  claim succeeds == layout.is_intact(batch, start)
   claim if succeeds { parse(batch, start) == result }
   claim never fails :after_trailer | :another_batch
 
@@ -111,8 +104,8 @@ pub fn believable(batch: [u8], start: Size) -> (Record, Size) fails Problem {
 
 // Returns where the first believable record from `start` on begins, or else the batch's size.
 pub fn find_believable(batch: [u8], start: Size) -> Size {
-  claim result == batch.size or start <= result and is_intact(batch, result)
-  claim every at in start..result { not is_intact(batch, at) }
+  claim result == batch.size or start <= result and layout.is_intact(batch, result)
+  claim every at in start..result { not layout.is_intact(batch, at) }
 
   for at in start..batch.size {
     if not is_record_tag(batch[at]) { continue }
@@ -137,7 +130,7 @@ pub fn parse(batch: [u8], start: Size) -> (Record, Size) fails Problem {
   claim if succeeds { start < result.1 <= batch.size }
   claim if succeeds and result.0 is :call(_) { result.1 - start >= min_call_size }
   claim if succeeds and result.0 is :call(call) {
-    has_duration(batch, start, result.1, call.seconds)
+    layout.has_duration(batch, start, result.1, call.seconds)
   }
 
   claim if succeeds { is_record_tag(batch[start]) }
@@ -155,13 +148,6 @@ pub fn parse(batch: [u8], start: Size) -> (Record, Size) fails Problem {
   }
 
   (record, reader.at)
-}
-
-// Whether this duration is spelled out between `start` and `end`.
-pub spec fn has_duration(batch: [u8], start: Int, end: Int, seconds: Int) -> Bool {
-  0 <= start
-    and end <= batch.size
-    and any at in start..end - 3 { layout.spells_duration(batch[at..at + 4], seconds) }
 }
 
 fn read_header(edit reader: Reader) -> Header fails Problem {
@@ -201,10 +187,6 @@ fn read_call(edit reader: Reader) -> Call fails Problem {
     reader.at == found.end and layout.spells_call(reader.bytes, found, result)
   }
 
-  claim if succeeds {
-    has_duration(old reader.bytes, old reader.at, reader.at, result.seconds)
-  }
-
   var fields = enter(reader, :call)
   sequence = read_natural(edit fields, :sequence)
   (calling, called) = read_parties(edit fields)
@@ -238,10 +220,6 @@ fn read_timing(edit reader: Reader) -> (LocalTime, Seconds) fails Problem {
     reader.at == found.end
       and layout.spells_time(layout.contents(reader.bytes, found.first), result.0)
       and layout.spells_duration(layout.contents(reader.bytes, found.second), result.1)
-  }
-
-  claim if succeeds {
-    has_duration(old reader.bytes, old reader.at, reader.at, result.1)
   }
 
   var fields = enter(reader, :timing)

@@ -16,19 +16,18 @@ spec fn is_tiling(pieces: [Piece], end: Int) -> Bool {
 spec fn holds_its_content(batch: [u8], piece: Piece) -> Bool {
   if not piece.start < piece.end <= batch.size { return false }
   match piece.content {
-    :header(header) => records.parse(batch, piece.start) returns (:header(parsed), end)
-      and parsed == header
-      and end == piece.end
-    :call(call) => records.parse(batch, piece.start) returns (:call(parsed), end)
-      and parsed == call
-      and end == piece.end
-    :trailer(totals) => records.parse(batch, piece.start) returns (:trailer(parsed), end)
-      and parsed == totals
-      and end == piece.end
+    :header(header) => holds_record(batch, piece, :header(header))
+    :call(call) => holds_record(batch, piece, :call(call))
+    :trailer(totals) => holds_record(batch, piece, :trailer(totals))
     :padding => is_blank(batch, piece.start, piece.end) and not is_blank_at(batch, piece.end)
     :damaged(_) => not is_blank_at(batch, piece.start)
-      and (piece.end == batch.size or records.is_intact(batch, piece.end))
+      and (piece.end == batch.size or layout.is_intact(batch, piece.end))
   }
+}
+
+spec fn holds_record(batch: [u8], piece: Piece, record: Record) -> Bool {
+  layout.record_end(batch, piece.start) == piece.end
+    and layout.spells_record(batch, piece.start, record)
 }
 
 spec fn is_blank_at(batch: [u8], at: Int) -> Bool {
@@ -59,7 +58,7 @@ spec fn is_outside(piece: Piece) -> Bool {
 
 spec fn hides_no_record(batch: [u8], piece: Piece) -> Bool {
   every at in piece.start..piece.end {
-    records.is_intact(batch, at) == (at == piece.start and is_record(piece))
+    layout.is_intact(batch, at) == (at == piece.start and is_record(piece))
   }
 }
 
@@ -70,9 +69,10 @@ spec fn ends_in_the_right_place(batch: [u8], pieces: [Piece]) -> Bool {
     is_closed = any j in 0..i { pieces[j].content is :trailer(_) }
     match piece.content {
       :padding => true
-      :damaged(:after_trailer) => is_closed
-      :damaged(:another_batch) => piece.start < batch.size
-        and records.parse(batch, piece.start) returns (:header(_), _)
+      :damaged(:after_trailer) => piece.end == batch.size and is_closed
+      :damaged(:another_batch) => piece.end == batch.size
+        and layout.is_intact(batch, piece.start)
+        and layout.header(batch, piece.start, batch.size) is not none
         and any j in 0..i { is_record(pieces[j]) }
       :header(_) => not any j in 0..i { is_record(pieces[j]) }
       :call(_) | :trailer(_) | :damaged(_) => not is_closed

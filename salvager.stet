@@ -5,7 +5,8 @@ part rules, lemmas
 // A panic would abort the loader. This covers the modules that are imported too.
 must not panic
 
-import ./records { Call, Header, Problem, Totals }
+import ./layout
+import ./records { Call, Header, Problem, Record, Totals }
 
 pub type Content =
   | header(Header)
@@ -43,15 +44,17 @@ export fn salvage(batch: [u8]) -> Report {
   }
 
   claim is_tiling(result.pieces, batch.size)
+
+  // **The layout.** Each record is valid and says what was returned, and damage ends only at one.
   claim every piece in result.pieces { holds_its_content(batch, piece) }
 
   // **Padding** between two records is one run, and is never called damage.
   claim has_padding_between_records(batch, result.pieces)
 
-  // **No duration is filled in.** Each call's is spelled out in its own bytes.
+  // **No duration is filled in.** Each call's is read from the duration field of its own record.
   claim every piece in result.pieces {
     if piece.content is :call(call) {
-      records.has_duration(batch, piece.start, piece.end, call.seconds)
+      layout.has_duration(batch, piece.start, piece.end, call.seconds)
     }
   }
 
