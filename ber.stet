@@ -95,6 +95,7 @@ fn Reader.definite_contents(self) -> (Size, Size)? {
     // BER allows leading zeros, so it's the value that is limited and not the number of bytes.
     size = 0
     for i, byte in @bytes[@at + 2..start] {
+      // `size` is the value of the bytes so far. If it's too large already, so is the whole length.
       invariant size == big_endian(@bytes[@at + 2..start][..i])
 
       proof more_bytes_are_no_less(@bytes[@at + 2..start], i + 1)

@@ -254,6 +254,7 @@ fn skip_vendor_fields(edit reader: Reader) fails Problem {
   claim if succeeds and wanted is some(found) { reader.at == found }
 
   for tag in Element.vendor_field.tag..=last_vendor_tag {
+    // The fields that are left end where all of them do, or are bad if any is.
     invariant layout.vendor_end(reader.bytes, tag, reader.at, reader.limit) == wanted
 
     if not reader.has_next(tag) { continue }
