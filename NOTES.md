@@ -2,11 +2,11 @@
 
 ## Open questions
 - **Can a switch put a whole record inside another, as in a vendor field?** We assume it can't. Such
-  a call is byte for byte what's left when a call loses its end and takes in the next record, so the
+  a call is byte for byte what's left when a call loses its end and takes in the next record. So the
   outer call is reported as damage and the inner record is believed, even in an undamaged batch. If
-  that's a header or a trailer, the rest of the input is reported as damage too. A huge sequence
-  number can also spell one, together with the calling number. If this can happen, the layout needs a
-  checksum, or the trailer's totals have to choose between the two readings.
+  that's a header or a trailer, it ends the batch, and the intact calls after it are held up as
+  damage. A huge sequence number can also spell one, together with the calling number. If this can
+  happen, the layout needs a checksum, or the totals have to choose between the two readings.
 - **What is the switch's real layout?** SPEC.md calls it made-up and doesn't give it, so this
   project defines one, in README.md.
 - **Should calls beyond the end of a batch be billed?** Calls after the trailer, or after a second

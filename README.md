@@ -88,22 +88,40 @@ Any of the three records may end with vendor fields, which are skipped. Their ta
 A record is *believable* if its lengths agree, its required fields all validate, and no other such
 record begins inside it. There's no checksum, so damage that turns one valid digit into another goes
 unseen, unless it changes the totals. A record that's wholly wiped to `00` or `FF` reads as padding,
-and only the totals show that.
+and only the totals show that. A record whose values spell another, as a vendor field could, reads as
+damage even if it has none, and the one inside is believed. NOTES.md says why.
 
 ## What's proved
-For every input:
-- Every byte is in exactly one piece, and the pieces are in order. Padding holds only `00` and `FF`.
-- Each header, call and trailer is what the record parser accepts at that place. A damaged range
-  ends only at a believable record, or at the end of the input.
-- Each call's duration is spelled out in that call's own bytes, so none is filled in.
+layout.stet states the layout above without any of the library's code, and the claims take "valid"
+and "believable" from there. For every input:
+- Every byte is in exactly one piece, and the pieces are in order.
+- Each header, call and trailer that's returned is believable, and each of its values is what its own
+  field spells. That covers integers, phone numbers, times, durations and release causes.
+- A call's duration is read from the duration field in its own timing group, so none is filled in.
 - Every believable record is returned, unless it comes after the trailer or in a later batch. No
   record is returned from after the trailer, and a header is returned only as the first record.
+- A damaged range never begins with `00` or `FF`. It ends only at a believable record, or at the end
+  of the input.
+- Padding holds only `00` and `FF`, and runs until they stop. If nothing else lies between two
+  records that are returned, those bytes are one padding run.
 - The totals found are those of the calls returned. The trailer is said to agree exactly when both
   of its totals match, and otherwise the difference is exact.
 - `salvage` ends, and can't panic short of running out of memory. A phone number ends in a zero byte.
 
+The proofs stop here:
+- They say what the bytes spell, and not what the switch meant. Damage that leaves a believable
+  record is believed, and a record whose values spell another is not.
+- They rely on the calendar in Stet's standard library.
+- They end at the report that `salvage` returns. They don't cover the C around it, or how long it takes.
+
 ## What's only tested
-That the record parser accepts just what the layout allows, takes each value from the right field,
-and decodes integers, phone numbers and times rightly. Those are tested by examples, and against a
-plain model on damaged batches. Also only tested are the reason that's given for damage, the C loader,
-and that the search stays quick on 16 MB of near misses.
+- That layout.stet says what this page does. The library is compared with examples that were worked
+  by hand, and with a plain model on damaged batches.
+- That an undamaged batch gives back just what was written. The tests draw every value and every
+  length's form from all that the layout allows. Plain tests show the exception, which is a record
+  that spells another.
+- The reason that's given for damage inside a batch, and its wording.
+- The C loader, the C example above, and that dropping a report or a text frees it.
+- That the search stays quick on 16 MB of near misses.
+
+The only check at run time is that `salvager_describe` stops if C passes it a malformed problem.
