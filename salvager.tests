@@ -68,6 +68,13 @@ test "a call that lost its last bytes doesn't take the start of the next one" {
   expect outline([cut, call(2)]) == "another record begins inside this one, call 2"
 }
 
+test "an intact call that ends in a record's tag is billed when the next record's tag is damaged" {
+  // With the E2 before it, what's left of call 2 is a whole record. 81 begins a long length.
+  first = call_bytes(1, 60, extra: "90 02 5A E2")
+  second = each(copy call(2)[1..], with_byte(call(2), 0, 0x81))
+  expect salvage(first + second).pieces[0].content == salvage(first).pieces[0].content
+}
+
 test "a vendor field's bad length doesn't swallow the next call" {
   // The field now ends just before the two zeros that end call 2, so call 1 is well formed.
   second = call_bytes(2, 60, :indefinite)
