@@ -99,6 +99,26 @@ test "damage to one call costs no other" (
   expect last.content == :call(third.call.expected())
 }
 
+// Either the call is intact and the next record lost its start, or the call lost its end and the
+// next record is intact. The bytes are the same, so both have to be returned.
+test "a call and the next record are both returned, however many bytes they share" (
+  first: WrittenCall,
+  second: WrittenCall,
+  trailer: WrittenPair,
+  size: u8,
+) {
+  (next, content) = each(
+    (second.bytes(), Content.call(second.expected())),
+    (trailer.trailer_bytes(), trailer.trailer()),
+  )
+
+  shared = min(Int(size), next.size)
+  call = first.bytes_ending_in(next[..shared])
+  pieces = salvage(call + next[shared..]).pieces
+  expect pieces[0].content == :call(first.expected())
+  if call.ends_with(next[..shared]) { expect pieces[pieces.size - 1].content == content }
+}
+
 test "a call whose end was lost or wiped is never billed for another duration" (written: Written) {
   set_time_limit(120s)
   record = written.bytes()

@@ -232,10 +232,20 @@ pub spec fn record_end(batch: [u8], at: Int) -> Int? {
   (try trailer(batch, at, batch.size)).end
 }
 
-// Whether the record at `start` is believable: it validates, and none that does begins inside it.
-pub spec fn is_intact(batch: [u8], start: Int) -> Bool {
-  record_end(batch, start) is some(end)
-    and every at in start + 1..end { record_end(batch, at) is none }
+// Where the part of a record that has to be its own ends. For a call, that's its required fields.
+pub spec fn required_end(batch: [u8], at: Int) -> Int? {
+  if call(batch, at, batch.size) is some(found) { found.timing.end } else { record_end(batch, at) }
+}
+
+// Whether no record that validates begins after `start` and before `end`.
+pub spec fn is_unshared(batch: [u8], start: Int, end: Int) -> Bool {
+  every at in start + 1..end { record_end(batch, at) is none }
+}
+
+// Whether the record at `start` validates, and none that does begins inside its required part. So
+// nothing that a call's optional fields spell, even with the bytes after them, can hold it up.
+pub spec fn is_believable(batch: [u8], start: Int) -> Bool {
+  required_end(batch, start) is some(end) and is_unshared(batch, start, end)
 }
 
 // ---- What a record says ----

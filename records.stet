@@ -88,7 +88,7 @@ pub type Record = header(Header) | call(Call) | trailer(Totals)
 // that follows is then the one to believe.
 pub fn believable(batch: [u8], start: Size) -> (Record, Size) fails Problem {
   require start < batch.size
-  claim succeeds == layout.is_intact(batch, start)
+  claim succeeds == layout.is_believable(batch, start)
   claim if succeeds { parse(batch, start) == result }
   claim never fails :after_trailer | :another_batch
 
@@ -104,8 +104,8 @@ pub fn believable(batch: [u8], start: Size) -> (Record, Size) fails Problem {
 
 // Returns where the first believable record from `start` on begins, or else the batch's size.
 pub fn find_believable(batch: [u8], start: Size) -> Size {
-  claim result == batch.size or start <= result and layout.is_intact(batch, result)
-  claim every at in start..result { not layout.is_intact(batch, at) }
+  claim result == batch.size or start <= result and layout.is_believable(batch, result)
+  claim every at in start..result { not layout.is_believable(batch, at) }
 
   for at in start..batch.size {
     if not is_record_tag(batch[at]) { continue }

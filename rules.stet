@@ -21,7 +21,7 @@ spec fn holds_its_content(batch: [u8], piece: Piece) -> Bool {
     :trailer(totals) => holds_record(batch, piece, :trailer(totals))
     :padding => is_blank(batch, piece.start, piece.end) and not is_blank_at(batch, piece.end)
     :damaged(_) => not is_blank_at(batch, piece.start)
-      and (piece.end == batch.size or layout.is_intact(batch, piece.end))
+      and (piece.end == batch.size or layout.is_believable(batch, piece.end))
   }
 }
 
@@ -58,7 +58,7 @@ spec fn is_outside(piece: Piece) -> Bool {
 
 spec fn hides_no_record(batch: [u8], piece: Piece) -> Bool {
   every at in piece.start..piece.end {
-    layout.is_intact(batch, at) == (at == piece.start and is_record(piece))
+    layout.is_believable(batch, at) == (at == piece.start and is_record(piece))
   }
 }
 
@@ -71,7 +71,7 @@ spec fn ends_in_the_right_place(batch: [u8], pieces: [Piece]) -> Bool {
       :padding => true
       :damaged(:after_trailer) => piece.end == batch.size and is_closed
       :damaged(:another_batch) => piece.end == batch.size
-        and layout.is_intact(batch, piece.start)
+        and layout.is_believable(batch, piece.start)
         and layout.header(batch, piece.start, batch.size) is not none
         and any j in 0..i { is_record(pieces[j]) }
       :header(_) => not any j in 0..i { is_record(pieces[j]) }

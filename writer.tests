@@ -2,7 +2,7 @@
 // says what each should be read as. It calls none of the library's code.
 
 import time
-import ./helpers { hex }
+import ./helpers { element, hex }
 import ./packed { LocalTime, PhoneNumber }
 import ./records { Call, Header, ReleaseCause, Totals }
 import ./salvager { Content }
@@ -156,7 +156,15 @@ pub data WrittenCall {
   timing_framing: Framing,
 }
 
-pub fn WrittenCall.bytes(self) -> List<u8> {
+pub fn WrittenCall.bytes(self) -> List<u8> { @bytes_with(vendor_bytes(@vendor)) }
+
+// Writes the call with these contents in its last vendor field.
+pub fn WrittenCall.bytes_ending_in(self, contents: [u8]) -> List<u8> {
+  earlier = vendor_bytes(@vendor.filter(field => field.slot < 0xE))
+  @bytes_with(earlier + element(0x9E, contents))
+}
+
+fn WrittenCall.bytes_with(self, vendor_fields: [u8]) -> List<u8> {
   var fields = @sequence.field(0x82)
   fields += @parties_framing.around(0xA3, @calling.field(0x84) + @called.field(0x85))
   fields += @timing_framing.around(0xA6, @start.field() + @elapsed.field())
@@ -164,7 +172,7 @@ pub fn WrittenCall.bytes(self) -> List<u8> {
     fields += cause.framing.around(0x89, unsigned_bytes(cause.code, cause.width))
   }
 
-  @framing.around(0xE2, fields + vendor_bytes(@vendor))
+  @framing.around(0xE2, fields + vendor_fields)
 }
 
 pub fn WrittenCall.expected(self) -> Call {
