@@ -3,7 +3,7 @@
 ## Open questions
 - **Can a switch put a whole record inside another, as in a vendor field?** We assume it can't. Such
   a call is byte for byte what's left when a call loses its end and takes in the next record. So the
-  outer call is reported as damage and the inner record is believed, even in an undamaged batch. If
+  inner record is believed as well as the call, even in an undamaged batch, with damage between. If
   that's a header or a trailer, it ends the batch, and the intact calls after it are held up as
   damage. A huge sequence number can also spell one, together with the calling number. If this can
   happen, the layout needs a checksum, or the totals have to choose between the two readings.

@@ -86,10 +86,13 @@ Any of the three records may end with vendor fields, which are skipped. Their ta
 | duration | Packed 0hhmmss, and then the sign C | `00 10 20 3C` is 1:02:03 |
 
 A record is *believable* if its lengths agree, its required fields all validate, and no other such
-record begins inside it. There's no checksum, so damage that turns one valid digit into another goes
-unseen, unless it changes the totals. A record that's wholly wiped to `00` or `FF` reads as padding,
-and only the totals show that. A record whose values spell another, as a vendor field could, reads as
-damage even if it has none, and the one inside is believed. NOTES.md says why.
+record begins inside it. In a call, only the bytes up to the end of its duration count for that. If
+another record begins in its optional fields, the call's piece ends at its duration, and the bytes
+from there to the next believable record are a damaged range. The call still has its release cause.
+
+There's no checksum, so damage that turns one valid digit into another goes unseen, unless it changes
+the totals. A record that's wholly wiped to `00` or `FF` reads as padding, and only the totals show
+that. A record that's spelled inside another, as in a vendor field, is believed. NOTES.md says why.
 
 ## What's proved
 layout.stet states the layout above without any of the library's code, and the claims take "valid"

@@ -248,6 +248,12 @@ pub spec fn is_believable(batch: [u8], start: Int) -> Bool {
   required_end(batch, start) is some(end) and is_unshared(batch, start, end)
 }
 
+// Where a believable record's piece ends. It leaves out optional fields that another record shares.
+pub spec fn believed_end(batch: [u8], start: Int) -> Int? {
+  end = try record_end(batch, start)
+  if is_unshared(batch, start, end) { end } else { required_end(batch, start) }
+}
+
 // ---- What a record says ----
 
 pub spec fn spells_header(batch: [u8], fields: Pair, value: Header) -> Bool {

@@ -105,16 +105,20 @@ fn Node.two_numbers(self, tags: [u8]) -> Text? {
   "{try @children[0].number()} {try @children[1].number()}"
 }
 
-fn valid_record(batch: [u8], start: Int) -> (Text, Int)? {
+// No other record may begin before `own_end`, which in a call is the end of its timing group.
+data Valid { line: Text, own_end: Int, end: Int }
+
+fn valid_record(batch: [u8], start: Int) -> Valid? {
   if batch[start] is not 0xE1..=0xE3 { return none }
   node = try node_at(batch, start, 3)
-  text = match node.tag {
+  line = match node.tag {
     0xE1 => "header {try node.two_numbers([0x80, 0x81])}"
     0xE2 => try node.call()
     else => "trailer {try node.two_numbers([0x8A, 0x8B])}"
   }
 
-  (text, node.end)
+  own_end = if node.tag == 0xE2 { node.children[2].end } else { node.end }
+  Valid { line, own_end, end: node.end }
 }
 
 // Returns each piece's start, its end and a line that says what it holds.
@@ -122,7 +126,8 @@ pub fn pieces(batch: [u8]) -> List<(Int, Int, Text)> {
   valid = List.filled_by(batch.size, start => valid_record(batch, start))
   is_believed = List.filled_by(
     batch.size,
-    start => valid[start] is some((_, end)) and valid[start + 1..end].all(other => other is none),
+    start => valid[start] is some(record)
+      and valid[start + 1..record.own_end].all(other => other is none),
   )
 
   var found = List<(Int, Int, Text)>(), at = 0
@@ -136,8 +141,9 @@ pub fn pieces(batch: [u8]) -> List<(Int, Int, Text)> {
       at = batch.size
     } else if is_believed[at] and batch[at] == 0xE1 and is_believed[..at].has(true) {
       at = batch.size
-    } else if is_believed[at] and valid[at] is some((line, end)) {
-      (text, at) = (line, end)
+    } else if is_believed[at] and valid[at] is some(record) {
+      is_alone = valid[at + 1..record.end].all(other => other is none)
+      (text, at) = (record.line, if is_alone { record.end } else { record.own_end })
     } else {
       while at < batch.size and not is_believed[at] { at += 1 }
     }

@@ -43,7 +43,8 @@ pub type Problem =
   | bad_end(Element)
   | missing(Element)
   | invalid(Element)
-  // The record's fields validate, but so do those of one that begins inside it.
+  // The record validates, but so does one that begins inside it, and not in a call's optional
+  // fields.
   | overlaps_next
   // These two cover the rest of the input, which can be passed in again as a batch of its own.
   | after_trailer
@@ -83,20 +84,29 @@ pub data Totals { calls: Natural, seconds: Natural }
 
 pub type Record = header(Header) | call(Call) | trailer(Totals)
 
+// A record that validates. A call's optional fields run from `required_end` to `end`. In a header
+// or a trailer, the two are the same.
+pub data Parsed { record: Record, required_end: Size, end: Size }
+
 // Returns the record that begins at `start` and where it ends, if it can be believed. One that has
 // lost bytes, or has too long a length, can still validate by taking in what follows it. The record
-// that follows is then the one to believe.
+// that follows is then the one to believe. But a call that shares only optional fields with it is
+// billable too, and may be intact, so it's returned without those bytes.
 pub fn believable(batch: [u8], start: Size) -> (Record, Size) fails Problem {
   require start < batch.size
   claim succeeds == layout.is_believable(batch, start)
-  claim if succeeds { parse(batch, start) == result }
+  claim if succeeds {
+    result.0 == parse(batch, start).record and layout.believed_end(batch, start) == result.1
+  }
+
   claim never fails :after_trailer | :another_batch
 
-  (record, end) = parse(batch, start)
+  Parsed { record, required_end, end } = parse(batch, start)
   for at in start + 1..end {
     if not is_record_tag(batch[at]) { continue }
     _ = parse(batch, at) catch _ { continue }
-    fail :overlaps_next
+    if at < required_end { fail :overlaps_next }
+    return (record, required_end)
   }
 
   (record, end)
@@ -119,27 +129,32 @@ pub fn find_believable(batch: [u8], start: Size) -> Size {
 // This rules out most positions far more cheaply than `parse` does.
 fn is_record_tag(byte: u8) -> Bool { Element.header.tag <= byte <= Element.trailer.tag }
 
-// Returns the record that begins at `start` and where it ends, if its required fields all validate.
-pub fn parse(batch: [u8], start: Size) -> (Record, Size) fails Problem {
+// Returns the record that begins at `start`, if its required fields all validate.
+pub fn parse(batch: [u8], start: Size) -> Parsed fails Problem {
   require start < batch.size
   claim succeeds == (layout.record_end(batch, start) is not none)
   claim if succeeds {
-    layout.record_end(batch, start) == result.1 and layout.spells_record(batch, start, result.0)
+    layout.record_end(batch, start) == result.end
+      and layout.required_end(batch, start) == result.required_end
+      and layout.spells_record(batch, start, result.record)
   }
 
-  claim if succeeds { start < result.1 <= batch.size }
-  claim if succeeds and result.0 is :call(_) { result.1 - start >= min_call_size }
-  claim if succeeds and result.0 is :call(call) {
-    layout.has_duration(batch, start, result.1, call.seconds)
+  claim if succeeds { start < result.required_end <= result.end <= batch.size }
+  claim if succeeds and result.record is :call(_) { result.required_end - start >= min_call_size }
+  claim if succeeds and result.record is :call(call) {
+    layout.has_duration(batch, start, result.required_end, call.seconds)
   }
 
   claim if succeeds { is_record_tag(batch[start]) }
   claim never fails :after_trailer | :another_batch
 
   var reader = Reader.new(batch, start)
-  record: Record = if reader.has_next(Element.call.tag) {
-    :call(read_call(edit reader))
-  } else if reader.has_next(Element.header.tag) {
+  if reader.has_next(Element.call.tag) {
+    (call, required_end) = read_call(edit reader)
+    return Parsed { record: :call(call), required_end, end: reader.at }
+  }
+
+  record: Record = if reader.has_next(Element.header.tag) {
     :header(read_header(edit reader))
   } else if reader.has_next(Element.trailer.tag) {
     :trailer(read_trailer(edit reader))
@@ -147,7 +162,7 @@ pub fn parse(batch: [u8], start: Size) -> (Record, Size) fails Problem {
     fail :not_a_record
   }
 
-  (record, reader.at)
+  Parsed { record, required_end: reader.at, end: reader.at }
 }
 
 fn read_header(edit reader: Reader) -> Header fails Problem {
@@ -180,21 +195,25 @@ fn read_trailer(edit reader: Reader) -> Totals fails Problem {
   Totals { calls, seconds }
 }
 
-fn read_call(edit reader: Reader) -> Call fails Problem {
+// Returns the call, and where its required fields end.
+fn read_call(edit reader: Reader) -> (Call, Size) fails Problem {
   spec wanted = layout.call(old reader.bytes, old reader.at, old reader.limit)
   claim succeeds == (wanted is not none)
   claim if succeeds and wanted is some(found) {
-    reader.at == found.end and layout.spells_call(reader.bytes, found, result)
+    reader.at == found.end
+      and layout.spells_call(reader.bytes, found, result.0)
+      and result.1 == found.timing.end
   }
 
   var fields = enter(reader, :call)
   sequence = read_natural(edit fields, :sequence)
   (calling, called) = read_parties(edit fields)
   (start_time, seconds) = read_timing(edit fields)
+  required_end = fields.at
   release_cause = read_release_cause(edit fields)
   skip_vendor_fields(edit fields)
   leave(edit reader, fields, :call)
-  Call { sequence, calling, called, start_time, seconds, release_cause }
+  (Call { sequence, calling, called, start_time, seconds, release_cause }, required_end)
 }
 
 fn read_parties(edit reader: Reader) -> (PhoneNumber, PhoneNumber) fails Problem {

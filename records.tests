@@ -6,7 +6,7 @@ const start_time = "87 0A 20 27 01 06 09 30 15 2B 01 00"
 const timing = "A6 12 {start_time} 88 04 00 00 20 5C"
 
 fn call_in(bytes: [u8]) -> Call {
-  (record, end) = parse(bytes, 0)
+  Parsed { record, end, .. } = parse(bytes, 0)
   expect end == bytes.size
   :call(call) = record else panic("not a call")
   call
@@ -25,8 +25,8 @@ test "a call, worked by hand" {
 test "a record means the same in every form of length" (seconds: Seconds, form: Form) {
   plain = call_with("{sequence} {parties} {timing}")
   expect call_in(call_bytes(42, seconds, form)) == Call { ..plain, seconds }
-  expect parse(header_bytes(form), 0).0 == :header(Header { switch_id: 7, batch_number: 300 })
-  expect parse(trailer_bytes(3, seconds, form), 0).0 == :trailer(Totals { calls: 3, seconds })
+  expect parse(header_bytes(form), 0).record == :header(Header { switch_id: 7, batch_number: 300 })
+  expect parse(trailer_bytes(3, seconds, form), 0).record == :trailer(Totals { calls: 3, seconds })
 }
 
 test "a required field that's missing is named" {

@@ -26,7 +26,7 @@ spec fn holds_its_content(batch: [u8], piece: Piece) -> Bool {
 }
 
 spec fn holds_record(batch: [u8], piece: Piece, record: Record) -> Bool {
-  layout.record_end(batch, piece.start) == piece.end
+  layout.believed_end(batch, piece.start) == piece.end
     and layout.spells_record(batch, piece.start, record)
 }
 

@@ -58,7 +58,7 @@ export fn salvage(batch: [u8]) -> Report {
     }
   }
 
-  // **Nothing is held up.** Within the batch, each intact record is a piece of its own.
+  // **Nothing is held up.** Within the batch, each believable record is a piece of its own.
   claim every piece in result.pieces { is_outside(piece) or hides_no_record(batch, piece) }
   claim ends_in_the_right_place(batch, result.pieces)
 

@@ -64,8 +64,22 @@ test "a call that's cut short isn't completed by what follows it" {
 
 test "a call that lost its last bytes doesn't take the start of the next one" {
   whole = call_bytes(1, 60, extra: "89 01 10 90 03 01 02 03")
-  cut = copy whole[..whole.size - each(1, 2, 3)]
+  required = copy whole[..call(1).size]
+  optional = copy whole[required.size..whole.size - each(1, 2, 3)]
+  expect outline([required, optional, call(2)]) == "call 1, not the start of a record, call 2"
+}
+
+test "a call isn't billed from required fields that the next one shares" {
+  // The first call was cut inside its sequence number, which takes in the start of call 2.
+  cut = hex("E2 28 82 06 01")
+  expect records.parse(cut + call(2), 0) succeeds
   expect outline([cut, call(2)]) == "another record begins inside this one, call 2"
+}
+
+test "a header or a trailer that lost its last byte doesn't take the next record's tag" {
+  whole = each(header_bytes(), trailer_bytes(1, 300))
+  expect outline([copy whole[..whole.size - 1], call(2)])
+    == "another record begins inside this one, call 2"
 }
 
 test "an intact call that ends in a record's tag is billed when the next record's tag is damaged" {
@@ -80,7 +94,9 @@ test "a vendor field's bad length doesn't swallow the next call" {
   second = call_bytes(2, 60, :indefinite)
   first = call_bytes(1, 60, :indefinite, "90 {second.size.hex(2)}")
   expect records.parse(first + second, 0) succeeds
-  expect outline([first, second]) == "another record begins inside this one, call 2"
+  optional = first.size - 4
+  expect outline([copy first[..optional], copy first[optional..], second])
+    == "call 1, not the start of a record, call 2"
 }
 
 test "a record's tag in a field doesn't spoil the call" {

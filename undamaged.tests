@@ -60,18 +60,18 @@ fn call_holding(vendor_field: [u8]) -> List<u8> {
   element(0xE2, call_bytes(1, 60)[2..] + element(0x90, vendor_field))
 }
 
-test "a call that holds a call can't be told from one that lost its end, so it's damage" {
+test "a call that holds a call can't be told from one that lost its end, so both are billed" {
   second = call_bytes(2, 60)
   whole = call_holding(List.filled(second.size, u8(7)))
   expect whole[..whole.size - second.size] + second == call_holding(second)
-  expect outline(call_holding(second)) == "another record begins inside this one, call 2"
+  expect outline(call_holding(second)) == "call 1, not the start of a record, call 2"
 }
 
 test "a header or a trailer inside a call ends the batch, and the rest is reported" {
   expect outline(concat([header_bytes(), call_holding(trailer_bytes(0, 0)), call_bytes(2, 60)]))
-    == "header, another record begins inside this one, trailer, comes after the trailer"
+    == "header, call 1, not the start of a record, trailer, comes after the trailer"
   expect outline(concat([header_bytes(), call_holding(header_bytes()), call_bytes(2, 60)]))
-    == "header, another record begins inside this one, a header begins another batch"
+    == "header, call 1, not the start of a record, a header begins another batch"
 }
 
 test "a sequence number and a calling number can spell a trailer between them" {

@@ -72,7 +72,7 @@ class Large(unittest.TestCase):
                 self.assertEqual(len(contents), 2)
                 self.assertEqual(totals, "found 1 calls, 60 s: there is no trailer")
 
-    def test_only_the_innermost_of_nested_calls_is_believed(self):
+    def test_each_of_nested_calls_is_returned_once(self):
         fields = call_fields(1, 60)
         nest = element(0xE2, fields)
         for _ in range(4):
@@ -80,5 +80,6 @@ class Large(unittest.TestCase):
             nest = bytes([0xE2, 0x81, len(inside)]) + inside
 
         contents, totals = self.pieces_of(nest * 60_000)
-        self.assertEqual(contents[::2], ["damaged: another record begins inside this one"] * 60_000)
-        self.assertEqual(totals, "found 60000 calls, 3600000 s: there is no trailer")
+        self.assertEqual([content.split()[0] for content in contents],
+                         (["call", "damaged:"] * 4 + ["call"]) * 60_000)
+        self.assertEqual(totals, "found 300000 calls, 18000000 s: there is no trailer")
