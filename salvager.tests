@@ -133,6 +133,24 @@ test "a header that isn't the first record begins another batch" {
     == "call 1, not the start of a record, a header begins another batch"
 }
 
+// NOTES.md has the question for the owner.
+test "a header that damage spells ends the batch, and the rest can be passed in again" {
+  // The calling number is 60081070181080, and its length has changed from 07 to E1.
+  start = hex("E2 26 82 01 01 A3 0D 84")
+  rest = concat([hex("E1 06 80 01 07 81 01 08"), call(1)[13..], call(2), trailer_bytes(2, 120)])
+  expect outline([header_bytes(), start, rest])
+    == "header, the calling number has a bad length or is cut short, a header begins another batch"
+  expect salvage(rest).pieces.map(piece => label(piece.content)).join(", ")
+    == "header, not the start of a record, call 2, trailer"
+}
+
+test "bytes lost across two calls can join them into one, which only the totals show" {
+  joined = call_bytes(1, 60)[..20] + call_bytes(2, 3600)[20..]
+  trailer = trailer_bytes(2, 3660)
+  expect outline([joined, trailer]) == "call 1, trailer"
+  expect salvage(joined + trailer).comparison == differs(1, 60)
+}
+
 test "a repeated call is returned each time" {
   expect outline([call(1), call(1)]) == "call 1, call 1"
 }
