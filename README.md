@@ -90,9 +90,14 @@ record begins inside it. In a call, only the bytes up to the end of its duration
 another record begins in its optional fields, the call's piece ends at its duration, and the bytes
 from there to the next believable record are a damaged range. The call still has its release cause.
 
-There's no checksum, so damage that turns one valid digit into another goes unseen, unless it changes
-the totals. A record that's wholly wiped to `00` or `FF` reads as padding, and only the totals show
-that. A record that's spelled inside another, as in a vendor field, is believed. NOTES.md says why.
+There's no checksum, so damage that leaves a believable record goes unseen, unless it changes the
+totals. It may turn one digit into another, or join the start of one call to the end of a later one.
+A record that's wholly wiped to `00` or `FF` reads as padding. The totals show that for a call, but
+not for a header. A record that's spelled inside another, as in a vendor field, is believed.
+
+A batch ends at its first believable trailer, or at a believable header that isn't its first record,
+even a stray one. The rest of the input, after any padding, is one damaged range, which can be passed
+in again. NOTES.md says why.
 
 ## What's proved
 layout.stet states the layout above without any of the library's code, and the claims take "valid"
@@ -101,19 +106,19 @@ and "believable" from there. For every input:
 - Each header, call and trailer that's returned is believable, and each of its values is what its own
   field spells. That covers integers, phone numbers, times, durations and release causes.
 - A call's duration is read from the duration field in its own timing group, so none is filled in.
-- Every believable record is returned, unless it comes after the trailer or in a later batch. No
-  record is returned from after the trailer, and a header is returned only as the first record.
+- Every believable record is returned, up to where the batch ends, and none after that. So a stray
+  header or trailer does hold up the calls after it.
 - A damaged range never begins with `00` or `FF`. It ends only at a believable record, or at the end
   of the input.
 - Padding holds only `00` and `FF`, and runs until they stop. If nothing else lies between two
   records that are returned, those bytes are one padding run.
 - The totals found are those of the calls returned. The trailer is said to agree exactly when both
-  of its totals match, and otherwise the difference is exact.
+  of its totals match, and otherwise the difference is exact. It can agree in a batch with damage.
 - `salvage` ends, and can't panic short of running out of memory. A phone number ends in a zero byte.
 
 The proofs stop here:
 - They say what the bytes spell, and not what the switch meant. Damage that leaves a believable
-  record is believed, and a record whose values spell another is not.
+  record is believed, even if it changed the duration, and so is a record that's inside another.
 - They rely on the calendar in Stet's standard library.
 - They end at the report that `salvage` returns. They don't cover the C around it, or how long it takes.
 
