@@ -184,3 +184,79 @@ test "a missing duration isn't filled in, even when the trailer implies it" {
   report = salvage(parts.flat_map(part => part))
   expect report.found == Totals { calls: 1, seconds: 60 } and report.comparison == differs(1, 45)
 }
+
+// ---- Strays, and where a batch ends ----
+
+// Returns the outline, the totals found, and how the trailer compares with them.
+fn summary(parts: [List<u8>]) -> (Text, (Int, Int), Comparison) {
+  Report { found, comparison, .. } = salvage(parts.flat_map(part => part))
+  (outline(parts), (Int(found.calls), Int(found.seconds)), comparison)
+}
+
+const next_header = hex("E1 07 80 01 07 81 02 01 2D")
+
+// The two parts of a call from 60081070181050, in which that number's length went from 07 to E1.
+const before_bad_length = hex("E2 26 82 01 02 A3 0D 84")
+const from_bad_length = hex("E1 06 80 01 07 81 01 05") + call(2)[13..]
+
+test "a header that a bad length spells is a stray" {
+  parts = [
+    header_bytes(),
+    call(1),
+    before_bad_length,
+    from_bad_length,
+    call(3),
+    trailer_bytes(3, 180),
+  ]
+  damage = "the calling number has a bad length or is cut short, a stray header"
+  expect summary(parts) == ("header, call 1, {damage}, call 3, trailer", (2, 120), differs(1, 60))
+}
+
+test "that bad length costs one call of 5,000" {
+  var batch = header_bytes() + call(1) + before_bad_length + from_bad_length
+  for sequence in 3..=5000 { batch.extend(call(sequence)) }
+
+  report = salvage(batch + trailer_bytes(5000, 5000 * 60))
+  expect report.found == Totals { calls: 4999, seconds: 4999 * 60 }
+  expect report.comparison == differs(1, 60)
+}
+
+test "a header that's written twice is a stray the second time" {
+  expect summary([header_bytes(), header_bytes(), call(1), call(2), trailer_bytes(2, 120)])
+    == ("header, a stray header, call 1, call 2, trailer", (2, 120), :agrees)
+}
+
+test "the first header is the batch's own, even after a call" {
+  expect summary([call(9), header_bytes(), call(1), call(2), trailer_bytes(2, 120)])
+    == ("call 9, header, call 1, call 2, trailer", (3, 180), differs(-1, -60))
+}
+
+test "an old trailer among the calls is a stray, with the padding after it" {
+  stray = trailer_bytes(5, 100) + hex("00 00 00 00")
+  expect summary([header_bytes(), call(1), stray, call(2), trailer_bytes(2, 120)])
+    == ("header, call 1, a stray trailer, call 2, trailer", (2, 120), :agrees)
+}
+
+test "of two trailers that don't match, the last ends the batch" {
+  expect summary([header_bytes(), call(1), trailer_bytes(5, 100), trailer_bytes(2, 120)])
+    == ("header, call 1, a stray trailer, trailer", (1, 60), differs(1, 60))
+}
+
+test "a trailer that matches ends the batch, even before a call" {
+  expect summary([header_bytes(), call(1), trailer_bytes(1, 60), call(9) + trailer_bytes(5, 100)])
+    == ("header, call 1, trailer, comes after the trailer", (1, 60), :agrees)
+}
+
+test "a trailer that doesn't match ends the batch if a header is next" {
+  next_batch = next_header + call(3) + trailer_bytes(1, 60)
+  expect summary([header_bytes(), call(1), trailer_bytes(2, 120), hex("00 00 00 00"), next_batch])
+    == ("header, call 1, trailer, padding, comes after the trailer", (1, 60), differs(1, 60))
+}
+
+test "two batches are read as one if the trailer between them is lost" {
+  parts = [header_bytes(), call(1), next_header, call(2), trailer_bytes(1, 60)]
+  expect summary(parts)
+    == ("header, call 1, a stray header, call 2, trailer", (2, 120), differs(-1, -60))
+  expect salvage(parts.flat_map(part => part)).pieces[0].content
+    == :header(Header { switch_id: 7, batch_number: 300 })
+}
