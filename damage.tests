@@ -1,6 +1,6 @@
 // Damages batches, and checks the library against the model and against what was written.
 
-import ./helpers { Form, call_bytes, header_bytes, trailer_bytes }
+import ./helpers { Form, call_bytes, element, header_bytes, hex, trailer_bytes }
 import ./model
 import ./packed { PhoneNumber, Seconds }
 import ./records { Call }
@@ -21,6 +21,7 @@ fn line(content: Content) -> Text {
     :call(call) => call_line(call)
     :trailer(totals) => "trailer {totals.calls} {totals.seconds}"
     :padding => "padding"
+    :damaged(problem) if problem is :after_trailer or "{problem}".contains("stray") => "{problem}"
     :damaged(_) => "damaged"
   }
 }
@@ -84,6 +85,39 @@ test "so is a batch with any one bit flipped, or any one byte lost" {
       expect_model_agrees(concat([batch[..at], [batch[at] ^ (u8(1) << bit)], batch[at + 1..]]))
     }
   }
+}
+
+// A part of a file in which batches have been mixed up. A trailer's totals are near those of the
+// calls before it, since ones that were drawn freely would never match.
+type Part = header | call(Seconds) | trailer(Miss, Miss) | padding | noise
+type Miss = Int where -1 <= it <= 1
+type Setting = alone | cut_short | inside_a_call
+type Jumble = List<(Part, Setting)> where it.size <= 16
+
+test "so are headers, calls and trailers in any order" (jumble: Jumble) {
+  var batch = List<u8>(), durations = List<Int>()
+  for (part, setting) in jumble {
+    if setting is :inside_a_call { durations.push(60) }
+
+    bytes = match part {
+      :header => header_bytes()
+      :call(seconds) => call_bytes(durations.size, seconds)
+      :trailer(calls, seconds) =>
+        trailer_bytes((durations.size + calls).abs(), (durations.sum() + seconds).abs())
+      :padding => hex("00 FF")
+      :noise => hex("42 E3")
+    }
+
+    batch += match setting {
+      :alone => bytes
+      :cut_short => copy bytes[..bytes.size - 1]
+      :inside_a_call => element(0xE2, call_bytes(0, 60)[2..] + element(0x90, bytes))
+    }
+
+    if part is :call(seconds) and setting is not :cut_short { durations.push(seconds) }
+  }
+
+  expect_model_agrees(batch)
 }
 
 test "damage to one call costs no other" (

@@ -248,6 +248,14 @@ pub spec fn is_believable(batch: [u8], start: Int) -> Bool {
   required_end(batch, start) is some(end) and is_unshared(batch, start, end)
 }
 
+// Where the first believable record from `start` on begins, or else the batch's size.
+pub spec fn first_believable(batch: [u8], start: Int) -> Int {
+  decreases batch.size - start
+
+  if start >= batch.size { return batch.size }
+  if is_believable(batch, start) { start } else { first_believable(batch, start + 1) }
+}
+
 // Where a believable record's piece ends. It leaves out optional fields that another record shares.
 pub spec fn believed_end(batch: [u8], start: Int) -> Int? {
   end = try record_end(batch, start)

@@ -121,6 +121,9 @@ fn valid_record(batch: [u8], start: Int) -> Valid? {
   Valid { line, own_end, end: node.end }
 }
 
+// Only a call's line has this many words.
+fn duration_in(line: Str) -> Int? { (try line.words().get(6)).to_int() }
+
 // Returns each piece's start, its end and a line that says what it holds.
 pub fn pieces(batch: [u8]) -> List<(Int, Int, Text)> {
   valid = List.filled_by(batch.size, start => valid_record(batch, start))
@@ -138,14 +141,23 @@ pub fn pieces(batch: [u8]) -> List<(Int, Int, Text)> {
       text = "padding"
       while at < batch.size and batch[at] is 0x00 | 0xFF { at += 1 }
     } else if found.any(piece => piece.2.starts_with("trailer")) {
-      at = batch.size
-    } else if is_believed[at] and batch[at] == 0xE1 and is_believed[..at].has(true) {
-      at = batch.size
-    } else if is_believed[at] and valid[at] is some(record) {
-      is_alone = valid[at + 1..record.end].all(other => other is none)
-      (text, at) = (record.line, if is_alone { record.end } else { record.own_end })
+      (text, at) = ("comes after the trailer", batch.size)
     } else {
+      at += 1
       while at < batch.size and not is_believed[at] { at += 1 }
+
+      if is_believed[start] and valid[start] is some(record) {
+        durations = found.filter_map(piece => duration_in(piece.2))
+        is_matched = record.line == "trailer {durations.size} {durations.sum()}"
+        if batch[start] == 0xE1 and found.any(piece => piece.2.starts_with("header")) {
+          text = "a stray header"
+        } else if batch[start] == 0xE3 and not is_matched and batch.get(at) is some(0xE2 | 0xE3) {
+          text = "a stray trailer"
+        } else {
+          is_alone = valid[start + 1..record.end].all(other => other is none)
+          (text, at) = (record.line, if is_alone { record.end } else { record.own_end })
+        }
+      }
     }
 
     found.push((start, at, text))

@@ -62,6 +62,24 @@ spec fn hides_no_record(batch: [u8], piece: Piece) -> Bool {
   }
 }
 
+spec fn is_believable_call(batch: [u8], at: Int) -> Bool {
+  layout.is_believable(batch, at) and layout.call(batch, at, batch.size) is not none
+}
+
+// Whether there's a believable trailer at `at`, and either its totals match the calls among the
+// earlier pieces, or the next believable record is a header, or there is no next one.
+spec fn ends_batch(batch: [u8], earlier: [Piece], at: Int) -> Bool {
+  stated = layout.trailer(batch, at, batch.size) else return false
+  calls = big_endian(layout.contents(batch, stated.first))
+  seconds = big_endian(layout.contents(batch, stated.second))
+  is_matched = calls == earlier.count(piece => piece.content is :call(_))
+    and seconds == earlier.sum(billed_seconds)
+
+  next = layout.first_believable(batch, at + 1)
+  layout.is_believable(batch, at)
+    and (is_matched or next == batch.size or layout.header(batch, next, batch.size) is not none)
+}
+
 // Bytes are set aside only after a trailer, or from a header that follows another record. No record
 // is read after a trailer.
 spec fn ends_in_the_right_place(batch: [u8], pieces: [Piece]) -> Bool {

@@ -62,6 +62,16 @@ export fn salvage(batch: [u8]) -> Report {
   claim every piece in result.pieces { is_outside(piece) or hides_no_record(batch, piece) }
   claim ends_in_the_right_place(batch, result.pieces)
 
+  // **No call is lost to a stray.** Each is returned, unless a trailer has ended the batch.
+  claim every at in 0..batch.size {
+    if is_believable_call(batch, at) {
+      any piece in result.pieces { piece.start == at and piece.content is :call(_) }
+        or any i, piece in result.pieces {
+          piece.end <= at and ends_batch(batch, result.pieces[..i], piece.start)
+        }
+    }
+  }
+
   // **Totals.** They agree only if the calls that are returned add up to the trailer's.
   claim result.found.calls == result.pieces.count(piece => piece.content is :call(_))
   claim result.found.seconds == result.pieces.sum(billed_seconds)
