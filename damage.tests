@@ -21,7 +21,7 @@ fn line(content: Content) -> Text {
     :call(call) => call_line(call)
     :trailer(totals) => "trailer {totals.calls} {totals.seconds}"
     :padding => "padding"
-    :damaged(problem) if problem is :after_trailer or "{problem}".contains("stray") => "{problem}"
+    :damaged(problem) if problem is :after_trailer | :stray_header | :stray_trailer => "{problem}"
     :damaged(_) => "damaged"
   }
 }

@@ -46,9 +46,12 @@ pub type Problem =
   // The record validates, but so does one that begins inside it, and not in a call's optional
   // fields.
   | overlaps_next
-  // These two cover the rest of the input, which can be passed in again as a batch of its own.
+  // This covers the rest of the input, which can be passed in again as a batch of its own.
   | after_trailer
-  | another_batch
+  // A believable header that comes after the batch's own.
+  | stray_header
+  // A believable trailer that doesn't end the batch.
+  | stray_trailer
 
 Problem is Shown {
   fn text(self) -> Text {
@@ -60,7 +63,8 @@ Problem is Shown {
       :invalid(element) => "the {element.title} is invalid"
       :overlaps_next => "another record begins inside this one"
       :after_trailer => "comes after the trailer"
-      :another_batch => "a header begins another batch"
+      :stray_header => "a stray header"
+      :stray_trailer => "a stray trailer"
     }
   }
 }
@@ -99,7 +103,7 @@ pub fn believable(batch: [u8], start: Size) -> (Record, Size) fails Problem {
     result.0 == parse(batch, start).record and layout.believed_end(batch, start) == result.1
   }
 
-  claim never fails :after_trailer | :another_batch
+  claim never fails :after_trailer | :stray_header | :stray_trailer
 
   Parsed { record, required_end, end } = parse(batch, start)
   for at in start + 1..end {
@@ -114,10 +118,13 @@ pub fn believable(batch: [u8], start: Size) -> (Record, Size) fails Problem {
 
 // Returns where the first believable record from `start` on begins, or else the batch's size.
 pub fn find_believable(batch: [u8], start: Size) -> Size {
+  claim result == layout.first_believable(batch, start)
   claim result == batch.size or start <= result and layout.is_believable(batch, result)
   claim every at in start..result { not layout.is_believable(batch, at) }
 
   for at in start..batch.size {
+    invariant layout.first_believable(batch, at) == layout.first_believable(batch, start)
+
     if not is_record_tag(batch[at]) { continue }
     _ = believable(batch, at) catch _ { continue }
     return at
@@ -146,7 +153,7 @@ pub fn parse(batch: [u8], start: Size) -> Parsed fails Problem {
   }
 
   claim if succeeds { is_record_tag(batch[start]) }
-  claim never fails :after_trailer | :another_batch
+  claim never fails :after_trailer | :stray_header | :stray_trailer
 
   var reader = Reader.new(batch, start)
   if reader.has_next(Element.call.tag) {

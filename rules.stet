@@ -52,18 +52,26 @@ spec fn has_padding_between_records(batch: [u8], pieces: [Piece]) -> Bool {
 
 spec fn is_record(piece: Piece) -> Bool { piece.content is :header(_) | :call(_) | :trailer(_) }
 
-spec fn is_outside(piece: Piece) -> Bool {
-  piece.content is :damaged(:after_trailer | :another_batch)
-}
+spec fn is_stray(piece: Piece) -> Bool { piece.content is :damaged(:stray_header | :stray_trailer) }
+
+spec fn is_outside(piece: Piece) -> Bool { piece.content is :damaged(:after_trailer) }
 
 spec fn hides_no_record(batch: [u8], piece: Piece) -> Bool {
   every at in piece.start..piece.end {
-    layout.is_believable(batch, at) == (at == piece.start and is_record(piece))
+    layout.is_believable(batch, at) == (at == piece.start and (is_record(piece) or is_stray(piece)))
   }
 }
 
-spec fn is_believable_call(batch: [u8], at: Int) -> Bool {
-  layout.is_believable(batch, at) and layout.call(batch, at, batch.size) is not none
+// A believable call at `at` is returned, or else comes after a trailer that ends the batch.
+spec fn keeps_call(batch: [u8], pieces: [Piece], at: Int) -> Bool {
+  if not layout.is_believable(batch, at) or layout.call(batch, at, batch.size) is none {
+    return true
+  }
+
+  any piece in pieces { piece.start == at and piece.content is :call(_) }
+    or any i, piece in pieces {
+      piece.end <= at and ends_batch(batch, pieces[..i], piece.start)
+    }
 }
 
 // Whether there's a believable trailer at `at`, and either its totals match the calls among the
@@ -80,21 +88,27 @@ spec fn ends_batch(batch: [u8], earlier: [Piece], at: Int) -> Bool {
     and (is_matched or next == batch.size or layout.header(batch, next, batch.size) is not none)
 }
 
-// Bytes are set aside only after a trailer, or from a header that follows another record. No record
-// is read after a trailer.
 spec fn ends_in_the_right_place(batch: [u8], pieces: [Piece]) -> Bool {
-  every i, piece in pieces {
-    is_closed = any j in 0..i { pieces[j].content is :trailer(_) }
-    match piece.content {
-      :padding => true
-      :damaged(:after_trailer) => piece.end == batch.size and is_closed
-      :damaged(:another_batch) => piece.end == batch.size
-        and layout.is_believable(batch, piece.start)
-        and layout.header(batch, piece.start, batch.size) is not none
-        and any j in 0..i { is_record(pieces[j]) }
-      :header(_) => not any j in 0..i { is_record(pieces[j]) }
-      :call(_) | :trailer(_) | :damaged(_) => not is_closed
-    }
+  every i, piece in pieces { can_follow(batch, pieces[..i], piece) }
+}
+
+// The first header is the batch's own, and so is the first trailer that ends it. Any others before
+// that are strays. After it there's only padding, and one range that takes the rest of the input.
+spec fn can_follow(batch: [u8], earlier: [Piece], piece: Piece) -> Bool {
+  if earlier.count(each => each.content is :trailer(_)) > 0 {
+    return piece.content is :padding or is_outside(piece) and piece.end == batch.size
+  }
+
+  has_header = earlier.count(each => each.content is :header(_)) > 0
+  match piece.content {
+    :header(_) => not has_header
+    :damaged(:stray_header) =>
+      has_header and layout.header(batch, piece.start, batch.size) is not none
+    :trailer(_) => ends_batch(batch, earlier, piece.start)
+    :damaged(:stray_trailer) => not ends_batch(batch, earlier, piece.start)
+      and layout.trailer(batch, piece.start, batch.size) is not none
+    :damaged(:after_trailer) => false
+    :call(_) | :padding | :damaged(_) => true
   }
 }
 

@@ -6,7 +6,7 @@ part rules, lemmas
 must not panic
 
 import ./layout
-import ./records { Call, Header, Problem, Record, Totals }
+import ./records { Call, Element, Header, Problem, Record, Totals }
 
 pub type Content =
   | header(Header)
@@ -58,28 +58,28 @@ export fn salvage(batch: [u8]) -> Report {
     }
   }
 
-  // **Nothing is held up.** Within the batch, each believable record is a piece of its own.
+  // **Nothing is held up.** Within the batch, each believable record begins a piece of its own.
   claim every piece in result.pieces { is_outside(piece) or hides_no_record(batch, piece) }
   claim ends_in_the_right_place(batch, result.pieces)
 
   // **No call is lost to a stray.** Each is returned, unless a trailer has ended the batch.
-  claim every at in 0..batch.size {
-    if is_believable_call(batch, at) {
-      any piece in result.pieces { piece.start == at and piece.content is :call(_) }
-        or any i, piece in result.pieces {
-          piece.end <= at and ends_batch(batch, result.pieces[..i], piece.start)
-        }
-    }
-  }
+  claim every at in 0..batch.size { keeps_call(batch, result.pieces, at) }
+
+  // **One batch.** There's at most one header, and one trailer to compare the totals with.
+  claim result.pieces.count(piece => piece.content is :header(_)) <= 1
+  claim result.pieces.count(piece => piece.content is :trailer(_)) <= 1
 
   // **Totals.** They agree only if the calls that are returned add up to the trailer's.
   claim result.found.calls == result.pieces.count(piece => piece.content is :call(_))
   claim result.found.seconds == result.pieces.sum(billed_seconds)
   claim is_fair_comparison(result.comparison, result.pieces, result.found)
 
-  pieces = split(batch)
+  (pieces, found) = split(batch)
   proof padding_is_one_run(batch, pieces)
-  found = add_up(pieces, batch.size)
+  prove every at in 0..batch.size { keeps_call(batch, pieces, at) } by {
+    no_call_is_lost(batch, pieces, at)
+  }
+
   comparison = compare(pieces, found)
   Report { pieces, found, comparison }
 }
@@ -87,14 +87,23 @@ export fn salvage(batch: [u8]) -> Report {
 // Returns a phrase for a log, such as "the duration is missing".
 export fn describe(problem: Problem) -> Text { "{problem}" }
 
-fn split(batch: [u8]) -> List<Piece> {
-  claim is_tiling(result, batch.size)
-  claim every byte in 0..batch.size { result.count(piece => piece.start <= byte < piece.end) == 1 }
-  claim every piece in result { has_room(piece) and holds_its_content(batch, piece) }
-  claim every piece in result { is_outside(piece) or hides_no_record(batch, piece) }
-  claim ends_in_the_right_place(batch, result)
+// Returns the pieces, and the totals of the calls among them.
+fn split(batch: [u8]) -> (List<Piece>, Totals) {
+  claim is_tiling(result.0, batch.size)
+  claim every byte in 0..batch.size {
+    result.0.count(piece => piece.start <= byte < piece.end) == 1
+  }
 
-  var pieces = List<Piece>(), at: Size = 0, stage = Stage.no_record_yet
+  claim every piece in result.0 { holds_its_content(batch, piece) }
+  claim every piece in result.0 { is_outside(piece) or hides_no_record(batch, piece) }
+  claim ends_in_the_right_place(batch, result.0)
+  claim result.0.count(piece => piece.content is :header(_)) <= 1
+  claim result.0.count(piece => piece.content is :trailer(_)) <= 1
+  claim result.1.calls == result.0.count(piece => piece.content is :call(_))
+  claim result.1.seconds == result.0.sum(billed_seconds)
+
+  var pieces = List<Piece>(), at: Size = 0
+  var stage = Stage.no_header_yet, found = Totals { calls: 0, seconds: 0 }
   while at < batch.size {
     decreases batch.size - at
 
@@ -104,39 +113,57 @@ fn split(batch: [u8]) -> List<Piece> {
       pieces.count(each => each.start <= byte < each.end) == Int(byte < at)
     }
 
-    invariant (stage is :closed) == any each in pieces { each.content is :trailer(_) }
-    invariant (stage is not :no_record_yet) == any each in pieces { is_record(each) }
+    // No call lasts 30,000 seconds for each of its bytes, so the sum can't overflow.
+    invariant found.calls <= at and found.seconds <= 30_000 * at
 
-    piece = piece_at(batch, at)
-    if outside_batch(stage, piece.content) is some(problem) {
-      pieces.push(Piece { start: at, end: batch.size, content: :damaged(problem) })
-      break
+    invariant pieces.count(each => each.content is :trailer(_)) == Int(stage is :closed)
+    invariant stage is :closed
+      or pieces.count(each => each.content is :header(_)) == Int(stage is :has_header)
+
+    piece = next_piece(batch, at, stage, found)
+    prove can_follow(batch, pieces, piece)
+    match piece.content {
+      :header(_) => stage = :has_header
+      :call(call) => found = Totals {
+        calls: found.calls + 1,
+        seconds: found.seconds + call.seconds,
+      }
+      :trailer(_) => stage = :closed
+      :padding | :damaged(_) => {}
     }
 
-    stage = stage_after(stage, piece.content)
     at = piece.end
     pieces.push(piece)
   }
 
-  pieces
+  (pieces, found)
 }
 
-type Stage = no_record_yet | open | closed
+type Stage = no_header_yet | has_header | closed
 
-// Calls beyond the end of a batch may be left over from an older file, and already billed.
-table outside_batch(stage: Stage, next: Content) -> Problem? {
-  _       | :padding   => none
-  :closed | _          => some(:after_trailer)
-  :open   | :header(_) => some(:another_batch)
-  _       | _          => none
-}
+// Returns the piece at `start`, which is damage if it has no place in the batch so far.
+fn next_piece(batch: [u8], start: Size, stage: Stage, found: Totals) -> Piece {
+  require start < batch.size
 
-fn stage_after(stage: Stage, content: Content) -> Stage {
-  match content {
-    :header(_) | :call(_) => :open
-    :trailer(_) => :closed
-    :padding | :damaged(_) => stage
+  piece = piece_at(batch, start)
+  match piece.content {
+    :padding => piece
+    // Calls beyond the end of a batch may be left over from an older file, and already billed.
+    _ if stage is :closed => Piece { start, end: batch.size, content: :damaged(:after_trailer) }
+    :header(_) if stage is :has_header => damage_at(batch, start, :stray_header)
+    :trailer(stated) if stated != found and batch_goes_on(batch, start + 1) =>
+      damage_at(batch, start, :stray_trailer)
+    else => piece
   }
+}
+
+// Whether the first believable record from `start` on is a call or a trailer.
+fn batch_goes_on(batch: [u8], start: Size) -> Bool {
+  spec first = layout.first_believable(batch, start)
+  claim result == (first != batch.size and layout.header(batch, first, batch.size) is none)
+
+  next = records.find_believable(batch, start)
+  next < batch.size and batch[next] != Element.header.tag
 }
 
 fn piece_at(batch: [u8], start: Size) -> Piece {
@@ -145,16 +172,14 @@ fn piece_at(batch: [u8], start: Size) -> Piece {
   claim holds_its_content(batch, result)
     and hides_no_record(batch, result)
     and not is_outside(result)
+    and not is_stray(result)
 
   if is_padding(batch[start]) {
     return Piece { start, end: end_of_padding(batch, start), content: :padding }
   }
 
   (record, end) = records.believable(batch, start) catch problem {
-    // No length in the damage can be trusted, so the search tries every byte. It doesn't stop at
-    // padding, since damaged fields have zeros too.
-    next = records.find_believable(batch, start + 1)
-    return Piece { start, end: next, content: :damaged(problem) }
+    return damage_at(batch, start, problem)
   }
 
   content: Content = match record {
@@ -164,6 +189,14 @@ fn piece_at(batch: [u8], start: Size) -> Piece {
   }
 
   Piece { start, end, content }
+}
+
+// No length in the damage can be trusted, so the search tries every byte. It doesn't stop at
+// padding, since damaged fields have zeros too.
+fn damage_at(batch: [u8], start: Size, problem: Problem) -> Piece {
+  require start < batch.size
+
+  Piece { start, end: records.find_believable(batch, start + 1), content: :damaged(problem) }
 }
 
 fn is_padding(byte: u8) -> Bool { byte == 0x00 or byte == 0xFF }
@@ -176,25 +209,6 @@ fn end_of_padding(batch: [u8], start: Size) -> Size {
   }
 
   batch.size
-}
-
-fn add_up(pieces: [Piece], size: Size) -> Totals {
-  proved require size <= 1 << 48, is_tiling(pieces, size), every piece in pieces { has_room(piece) }
-  claim result.calls == pieces.count(piece => piece.content is :call(_))
-  claim result.seconds == pieces.sum(billed_seconds)
-
-  var totals = Totals { calls: 0, seconds: 0 }
-  for i, piece in pieces {
-    // No call lasts 30,000 seconds for each of its bytes, so the sum can't overflow.
-    invariant totals.seconds <= 30_000 * if i == 0 { 0 } else { pieces[i - 1].end }
-
-    if piece.content is :call(call) {
-      totals.calls += 1
-      totals.seconds += call.seconds
-    }
-  }
-
-  totals
 }
 
 fn compare(pieces: [Piece], found: Totals) -> Comparison {

@@ -126,22 +126,20 @@ test "nothing but padding is read after the trailer" {
     == "call 1, trailer, padding, comes after the trailer"
 }
 
-test "a header that isn't the first record begins another batch" {
-  next_batch = header_bytes() + call(2) + trailer_bytes(1, 60)
-  expect outline([header_bytes(), next_batch]) == "header, a header begins another batch"
-  expect outline([call(1), hex("42"), next_batch])
-    == "call 1, not the start of a record, a header begins another batch"
+test "a header never ends a batch" {
+  rest = [header_bytes(), call(2), trailer_bytes(1, 60)]
+  expect outline([header_bytes()] + rest) == "header, a stray header, call 2, trailer"
+  expect outline([call(1), hex("42")] + rest)
+    == "call 1, not the start of a record, header, call 2, trailer"
 }
 
-// NOTES.md has the question for the owner.
-test "a header that damage spells ends the batch, and the rest can be passed in again" {
-  // The calling number is 60081070181080, and its length has changed from 07 to E1.
-  start = hex("E2 26 82 01 01 A3 0D 84")
-  rest = concat([hex("E1 06 80 01 07 81 01 08"), call(1)[13..], call(2), trailer_bytes(2, 120)])
-  expect outline([header_bytes(), start, rest])
-    == "header, the calling number has a bad length or is cut short, a header begins another batch"
+test "what comes after the trailer can be passed in again" {
+  // The header that the bad length spells lets the old trailer end the batch.
+  rest = before_bad_length + from_bad_length + call(3) + trailer_bytes(2, 120)
+  expect outline([header_bytes(), trailer_bytes(5, 100), rest])
+    == "header, trailer, comes after the trailer"
   expect salvage(rest).pieces.map(piece => label(piece.content)).join(", ")
-    == "header, not the start of a record, call 2, trailer"
+    == "the calling number has a bad length or is cut short, header, not the start of a record, call 3, trailer"
 }
 
 test "bytes lost across two calls can join them into one, which only the totals show" {
@@ -259,4 +257,24 @@ test "two batches are read as one if the trailer between them is lost" {
     == ("header, call 1, a stray header, call 2, trailer", (2, 120), differs(-1, -60))
   expect salvage(parts.flat_map(part => part)).pieces[0].content
     == :header(Header { switch_id: 7, batch_number: 300 })
+}
+
+test "one total that matches doesn't end the batch" {
+  stray = each(trailer_bytes(1, 61), trailer_bytes(2, 60))
+  expect summary([call(1), stray, call(2)])
+    == ("call 1, a stray trailer, call 2", (2, 120), :no_trailer)
+}
+
+test "a stray isn't compared, even if the calls after it make its totals right" {
+  expect summary([call(1), trailer_bytes(2, 120), call(2)])
+    == ("call 1, a stray trailer, call 2", (2, 120), :no_trailer)
+}
+
+test "damage after a trailer doesn't decide whether it ends the batch" {
+  damage = each(hex("42"), copy header_bytes()[..5], copy call(2)[..20])
+  old_trailer = trailer_bytes(5, 100)
+  expect outline([old_trailer + damage, call(3)]) == "a stray trailer, call 3"
+  expect outline([old_trailer, damage]) == "trailer, comes after the trailer"
+  expect outline([old_trailer, damage + header_bytes() + call(3)])
+    == "trailer, comes after the trailer"
 }

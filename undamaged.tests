@@ -42,7 +42,7 @@ test "so does a trailer with any totals" (trailer: WrittenPair) {
 }
 
 // The rest are about the one exception, which is a record whose values spell another record. That's
-// too rare to be drawn. NOTES.md has the question for the owner.
+// too rare to be drawn. The switch never writes one.
 
 fn label(piece: Piece) -> Text {
   match piece.content {
@@ -67,11 +67,15 @@ test "a call that holds a call can't be told from one that lost its end, so both
   expect outline(call_holding(second)) == "call 1, not the start of a record, call 2"
 }
 
-test "a header or a trailer inside a call ends the batch, and the rest is reported" {
-  expect outline(concat([header_bytes(), call_holding(trailer_bytes(0, 0)), call_bytes(2, 60)]))
-    == "header, call 1, not the start of a record, trailer, comes after the trailer"
-  expect outline(concat([header_bytes(), call_holding(header_bytes()), call_bytes(2, 60)]))
-    == "header, call 1, not the start of a record, a header begins another batch"
+test "a header or a trailer inside a call is a stray, or ends the batch, as any other would" {
+  (inner, rest) = each(
+    (header_bytes(), "a stray header, call 2"),
+    (trailer_bytes(0, 0), "a stray trailer, call 2"),
+    (trailer_bytes(1, 60), "trailer, comes after the trailer"),
+  )
+
+  expect outline(concat([header_bytes(), call_holding(inner), call_bytes(2, 60)]))
+    == "header, call 1, not the start of a record, {rest}"
 }
 
 test "a sequence number and a calling number can spell a trailer between them" {
