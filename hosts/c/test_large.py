@@ -83,3 +83,19 @@ class Large(unittest.TestCase):
         self.assertEqual([content.split()[0] for content in contents],
                          (["call", "damaged:"] * 4 + ["call"]) * 60_000)
         self.assertEqual(totals, "found 300000 calls, 18000000 s: there is no trailer")
+
+    def test_a_call_is_found_after_megabytes_of_strays(self):
+        header = element(0xE1, integer(0x80, 7) + integer(0x81, 300))
+        call, old = element(0xE2, call_fields(1, 60)), trailer(5, 100)
+        units = {
+            "headers": (header, ["a stray header"]),
+            "trailers": (old, ["a stray trailer"]),
+            "both, among calls": (header + old + call, ["a stray header", "a stray trailer", "call"]),
+            "trailers far apart": (old + b"\xE2\x80" * MEGABYTE, ["a stray trailer"]),
+        }
+        for name, (unit, pieces) in units.items():
+            with self.subTest(name):
+                count = 8 * MEGABYTE // len(unit)
+                contents, _ = self.pieces_of(header + unit * count + call)
+                found = [content.removeprefix("damaged: ").split(" 1:")[0] for content in contents]
+                self.assertTrue(found[1:] == pieces * count + ["call"])
