@@ -50,8 +50,9 @@ bool load(const uint8_t *bytes, size_t size) {
 }
 ```
 `salvager_describe` words a problem for a log. If memory runs out, `salvager_salvage` aborts, while
-`salvager_try_salvage` returns a status, as hosts/c/loader.c shows. A piece takes 128 bytes, and a
-million calls took 0.15 s on one core.
+`salvager_try_salvage` returns a status, as hosts/c/loader.c shows. A piece takes 128 bytes, so the
+report on a batch of nothing but strays is up to 16 times its size. A million calls took 0.15 s on
+one core.
 
 ## The layout
 A batch is a header, calls and a trailer, one after another, with any runs of `00` or `FF` between
@@ -90,14 +91,38 @@ record begins inside it. In a call, only the bytes up to the end of its duration
 another record begins in its optional fields, the call's piece ends at its duration, and the bytes
 from there to the next believable record are a damaged range. The call still has its release cause.
 
-There's no checksum, so damage that leaves a believable record goes unseen, unless it changes the
-totals. It may turn one digit into another, or join the start of one call to the end of a later one.
-A record that's wholly wiped to `00` or `FF` reads as padding. The totals show that for a call, but
-not for a header. A record that's spelled inside another, as in a vendor field, is believed.
+The switch can't add a checksum, so a damaged call that still validates is returned as it reads, and
+the damage goes unseen unless it changes the totals. About one in eight random one-byte faults in a
+call gives a wrong number or start time in this way. Bytes lost across two calls can join the start
+of one to the end of the other. A record that's wholly wiped to `00` or `FF` reads as padding. The
+totals show that for a call, but not for a header.
 
-A batch ends at its first believable trailer, or at a believable header that isn't its first record,
-even a stray one. The rest of the input, after any padding, is one damaged range, which can be passed
-in again. NOTES.md says why.
+The switch never writes a record inside another. One that's spelled there, as in a vendor field, is
+still believable: a call is returned, and a header or a trailer follows the rule below. If it begins
+in a call's required fields, as a huge sequence number can make it do, the outer call is held up.
+
+A call that appears twice is returned twice. The loader removes those that it has billed before.
+
+## Where a batch ends
+- A header never ends a batch. The first believable header before the batch's end is the batch's
+  own, even if calls come before it. Each later one is a *stray*.
+- A believable trailer ends the batch if both of its totals match the calls returned before it, or
+  if the next believable record after it is a header, or if no believable record comes after it. Any
+  other trailer is a stray.
+- A stray isn't returned as a header or a trailer, and no totals are compared with it. It begins a
+  damaged range, which runs to the next believable record or the end of the input. Its reason is "a
+  stray header" or "a stray trailer", which in C are `salvager_Problem_stray_header` and
+  `salvager_Problem_stray_trailer`.
+- After the trailer that ends the batch, and any padding, the rest of the input is one damaged range
+  that "comes after the trailer". It can be passed in again as a batch of its own.
+
+The bytes can't always say where a batch ends, so this rule has limits:
+- An old trailer that meets the rule still ends the batch, and holds up the calls after it. One just
+  before the batch's header does, and so does one before a header that damage spells.
+- Calls of another batch can be returned and counted. That happens when they come before the header,
+  when the trailer between two batches is lost, or when that trailer doesn't match and the second
+  batch's header is lost.
+- The header that's returned is just the first, so it may be an old one, or one that damage spells.
 
 ## What's proved
 layout.stet states the layout above without any of the library's code, and the claims take "valid"
@@ -106,8 +131,12 @@ and "believable" from there. For every input:
 - Each header, call and trailer that's returned is believable, and each of its values is what its own
   field spells. That covers integers, phone numbers, times, durations and release causes.
 - A call's duration is read from the duration field in its own timing group, so none is filled in.
-- Every believable record is returned, up to where the batch ends, and none after that. So a stray
-  header or trailer does hold up the calls after it.
+- Every believable call before the trailer that ends the batch is returned, whatever strays lie
+  around it, and no record after that trailer is. If no trailer ends the batch, every believable
+  call is returned.
+- Up to the batch's end, each believable header or trailer is returned, or else begins a range with
+  its kind of stray as the reason, just as the rule above says. Nothing else is called a stray.
+- A report has at most one header and one trailer, and its totals are compared only with that trailer.
 - A damaged range never begins with `00` or `FF`. It ends only at a believable record, or at the end
   of the input.
 - Padding holds only `00` and `FF`, and runs until they stop. If nothing else lies between two
@@ -128,8 +157,8 @@ The proofs stop here:
 - That an undamaged batch gives back just what was written. The tests draw every value and every
   length's form from all that the layout allows. Plain tests show the exception, which is a record
   that spells another.
-- The reason that's given for damage inside a batch, and its wording.
+- The reason that's given for damage inside a batch, other than a stray, and every reason's wording.
 - The C loader, the C example above, and that dropping a report or a text frees it.
-- That the search stays quick on 16 MB of near misses.
+- That the search stays quick on 16 MB of near misses, and on 8 MB of strays.
 
 The only check at run time is that `salvager_describe` stops if C passes it a malformed problem.
