@@ -109,6 +109,8 @@ fn split(batch: [u8]) -> (List<Piece>, Totals) {
 
     // The pieces so far cover exactly the bytes before `at`.
     invariant at <= batch.size and is_tiling(pieces, at)
+
+    // So each of those bytes is in one piece, and no later byte is in any.
     invariant every byte in 0..batch.size {
       pieces.count(each => each.start <= byte < each.end) == Int(byte < at)
     }
