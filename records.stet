@@ -179,6 +179,8 @@ fn read_header(edit reader: Reader) -> Header fails Problem {
     reader.at == found.end and layout.spells_header(reader.bytes, found, result)
   }
 
+  claim never fails :after_trailer | :stray_header | :stray_trailer
+
   var fields = enter(reader, :header)
   switch_id = read_natural(edit fields, :switch_id)
   batch_number = read_natural(edit fields, :batch_number)
@@ -193,6 +195,8 @@ fn read_trailer(edit reader: Reader) -> Totals fails Problem {
   claim if succeeds and wanted is some(found) {
     reader.at == found.end and layout.spells_trailer(reader.bytes, found, result)
   }
+
+  claim never fails :after_trailer | :stray_header | :stray_trailer
 
   var fields = enter(reader, :trailer)
   calls = read_natural(edit fields, :call_count)
@@ -211,6 +215,8 @@ fn read_call(edit reader: Reader) -> (Call, Size) fails Problem {
       and layout.spells_call(reader.bytes, found, result.0)
       and result.1 == found.timing.end
   }
+
+  claim never fails :after_trailer | :stray_header | :stray_trailer
 
   var fields = enter(reader, :call)
   sequence = read_natural(edit fields, :sequence)
