@@ -17,6 +17,17 @@ None.
 7. A report has at most one header and one trailer, and its totals are compared only with that
    trailer.
 
+Those are about salvaging, and hold for the report on each copy that's reconciled. Reconciling then
+holds disputed and out-of-range calls on purpose, and has these rules of its own:
+
+8. Every number in the range is exactly one of billed, disputed or missing. None is billed twice,
+   and none outside the range is billed.
+9. A billed call is, in every value, one record of one copy, and no other version of it is in as
+   many copies.
+10. The order of the copies never changes which versions are billed, which numbers are disputed or
+    missing, or the comparison with the trailer.
+11. Time and memory follow the size of the copies, and never that of the range.
+
 ## Other rules
 - A damaged range may cover several records, and any padding after them. Its reason is the problem
   with the record at its first byte.
@@ -26,3 +37,9 @@ None.
 - A call of zero seconds is a call like any other.
 - A time's seconds run from 00 to 59, so a leap second is invalid. Any year from 0000 to 9999 is
   accepted, since the library doesn't know today's date.
+- In reconciling, one instant in two zones makes two versions. The zones +0000 and -0000 read the
+  same, so they make one.
+- Two copies have the same trailer if both of its totals read the same.
+- The library reconciles an empty list of copies, and finds the whole range missing. Only the loader
+  refuses that.
+- The loader's FIRST and LAST may have leading zeros, and are still decimal.
