@@ -1,11 +1,14 @@
 // Splits a batch of call records into what can be billed and what can't.
 
-part rules, lemmas
+part rules, lemmas, reconciling
 
 // A panic would abort the loader. This covers the modules that are imported too.
 must not panic
 
+import ./ber { Natural }
 import ./layout
+import ./packed { LocalTime, PhoneNumber, Seconds }
+import ./poll { Poll, Vote }
 import ./records { Call, Element, Header, Problem, Record, Totals }
 
 pub type Content =

@@ -1,0 +1,111 @@
+// Merges the copies of one batch by sequence number, so that each call is billed at most once.
+
+part of salvager
+
+// The sequence numbers from `first` to `last`, including both.
+pub data Run { first: Natural, last: Natural } where first <= last
+
+fn Run.has(self, number: Int) -> Bool { @first <= number <= @last }
+
+pub type RefusedRange = first_is_negative | first_is_above_last
+
+// A call to bill, which is the bytes from `start` up to `end` of one copy. Copies count from 0.
+pub data Bill { call: Call, copy_index: Size, start: Size, end: Size }
+
+// What became of one sequence number, or of a whole run of those that no copy gives.
+pub type Outcome = billed(Bill) | disputed(Natural) | missing(Run)
+
+pub data Reconciliation {
+  // What `salvage` returns for each copy.
+  reports: List<Report>,
+  // The whole range, in rising order.
+  outcomes: List<Outcome>,
+}
+
+// Reconciles the copies of the batch whose calls are numbered from `first` to `last`. Any bytes are
+// accepted, and the result keeps no pointer into them.
+export fn reconcile(first: Int, last: Int, copies: [[u8]]) -> Reconciliation fails RefusedRange {
+  if first < 0 { fail :first_is_negative }
+  if first > last { fail :first_is_above_last }
+
+  range = Run { first, last }
+  reports = copies.map(salvage)
+  verdicts = settle(range, reports)
+  Reconciliation { reports, outcomes: list_outcomes(range, verdicts) }
+}
+
+// What calls with one number have to share to be the same.
+data Version { calling: PhoneNumber, called: PhoneNumber, start_time: LocalTime, seconds: Seconds }
+
+fn version_of(call: Call) -> Version {
+  Call { calling, called, start_time, seconds, .. } = call
+  Version { calling, called, start_time, seconds }
+}
+
+type Verdict = billed(Bill) | disputed
+
+// Returns the verdict on each number in the range that any copy gives.
+fn settle(range: Run, reports: [Report]) -> Map<Natural, Verdict> {
+  leads = poll_versions(range, reports).leads()
+
+  var verdicts = Map<Natural, Verdict>()
+  for copy_index, report in reports {
+    for piece in report.pieces {
+      :call(call) = piece.content else continue
+      if verdicts.has(call.sequence) { continue }
+      lead = leads.get(call.sequence) else continue
+      if lead.winner is none {
+        verdicts[call.sequence] = :disputed
+      } else if lead.winner == version_of(call) {
+        bill = Bill { call, copy_index, start: piece.start, end: piece.end }
+        verdicts[call.sequence] = :billed(bill)
+      }
+    }
+  }
+
+  verdicts
+}
+
+// Asks each copy which versions it has of each number in the range.
+fn poll_versions(range: Run, reports: [Report]) -> Poll<Version> {
+  var versions = Poll<Version>.new()
+  for report in reports { versions.cast(versions_in(range, report.pieces)) }
+  versions
+}
+
+fn versions_in(range: Run, pieces: [Piece]) -> Set<Vote<Version>> {
+  var ballot = Set<Vote<Version>>()
+  for piece in pieces {
+    if piece.content is :call(call) and range.has(call.sequence) {
+      ballot.add(Vote { question: call.sequence, answer: version_of(call) })
+    }
+  }
+
+  ballot
+}
+
+// The missing numbers are the gaps between the verdicts, so the range itself is never walked.
+fn list_outcomes(range: Run, verdicts: Map<Natural, Verdict>) -> List<Outcome> {
+  proved require every number, _ in verdicts { range.has(number) }
+
+  // This is the last number that's listed, since the next one may be too large for an Int.
+  var outcomes = List<Outcome>(), listed = range.first - 1
+  for number in verdicts.keys().sorted() {
+    if listed < number - 1 {
+      outcomes.push(:missing(Run { first: listed + 1, last: number - 1 }))
+    }
+
+    outcomes.push(match verdicts[number] {
+      :billed(bill) => :billed(bill)
+      :disputed => :disputed(number)
+    })
+
+    listed = number
+  }
+
+  if listed < range.last {
+    outcomes.push(:missing(Run { first: listed + 1, last: range.last }))
+  }
+
+  outcomes
+}

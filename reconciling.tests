@@ -1,0 +1,137 @@
+import ./helpers { call_bytes, header_bytes, hex, trailer_bytes }
+
+const largest = Int.max_value()
+
+fn call(sequence: Int) -> List<u8> { call_bytes(sequence, 60) }
+
+// Another version of the same call.
+fn longer(sequence: Int) -> List<u8> { call_bytes(sequence, 90) }
+
+fn changed(bytes: [u8], from: Str, to: Str) -> List<u8> {
+  expect bytes.contains(hex(from))
+  bytes.replace(hex(from), hex(to))
+}
+
+// The first copy in several of the ticket's cases. Its second call is damaged.
+fn damaged_batch() -> List<u8> {
+  concat([
+    header_bytes(),
+    call(1),
+    changed(call(2), "10 0C", "10 0D"),
+    call(3),
+    trailer_bytes(3, 180),
+  ])
+}
+
+// Copies count from 1 here, as they do in the ticket.
+fn numbers(reconciled: Reconciliation) -> Text {
+  lines = reconciled.outcomes.map(outcome => match outcome {
+    :billed(bill) => "bill {bill.call.sequence} from {bill.copy_index + 1} at {bill.start}"
+    :disputed(number) => "disputed {number}"
+    :missing(run) => "missing {run.first} to {run.last}"
+  })
+
+  lines.join(", ")
+}
+
+test "a damaged call is missing" {
+  reconciled = reconcile(1, 3, [damaged_batch()])
+  expect reconciled.reports == [salvage(damaged_batch())]
+  expect numbers(reconciled) == "bill 1 from 1 at 9, missing 2 to 2, bill 3 from 1 at 83"
+}
+
+test "a partial resend fills the gap" {
+  resend = concat([header_bytes(), call(2), trailer_bytes(1, 60)])
+  reconciled = reconcile(1, 3, [damaged_batch(), resend])
+  expect numbers(reconciled) == "bill 1 from 1 at 9, bill 2 from 2 at 9, bill 3 from 1 at 83"
+}
+
+test "calls are billed once, in rising order, and only within the range" {
+  calls = [1, 3, 2, 3, 9].flat_map(call)
+  reconciled = reconcile(2, 3, [concat([header_bytes(), calls, trailer_bytes(2, 120)])])
+  expect numbers(reconciled) == "bill 2 from 1 at 83, bill 3 from 1 at 46"
+}
+
+fn rival_copies() -> (List<u8>, List<u8>) {
+  (
+    concat([header_bytes(), call(1), longer(2), longer(2), trailer_bytes(2, 120)]),
+    concat([header_bytes(), call(1), call(2), trailer_bytes(2, 120)]),
+  )
+}
+
+test "versions in as many copies are disputed, however often one is repeated" {
+  (one, other) = rival_copies()
+  reconciled = reconcile(1, 2, [one, other])
+  expect numbers(reconciled) == "bill 1 from 1 at 9, disputed 2"
+}
+
+test "a third copy settles the dispute" {
+  (one, other) = rival_copies()
+  reconciled = reconcile(1, 2, [one, other, call(2)])
+  expect numbers(reconciled) == "bill 1 from 1 at 9, bill 2 from 2 at 46"
+}
+
+test "the first appearance is billed with its own release cause" {
+  with_cause = call_bytes(1, 60, extra: "89 01 10")
+  reconciled = reconcile(1, 1, [with_cause + trailer_bytes(1, 60), call(1) + trailer_bytes(1, 61)])
+  expect reconciled.outcomes is [:billed(Bill { copy_index: 0, start: 0, end: 40, call: billed })]
+    and billed.release_cause == :code(16)
+}
+
+test "the widest range costs nothing, and a call after a copy's trailer takes no part" {
+  reconciled = reconcile(0, largest, [[], concat([call(2), trailer_bytes(1, 60), call(3)])])
+  expect reconciled.reports[0].pieces.is_empty()
+  expect reconciled.reports[1].pieces[2]
+    == Piece { start: 45, end: 82, content: :damaged(:after_trailer) }
+  expect numbers(reconciled) == "missing 0 to 1, bill 2 from 2 at 0, missing 3 to {largest}"
+}
+
+test "the smallest and largest numbers can be billed" {
+  expect numbers(reconcile(0, largest, [call(0) + call(largest)]))
+    == "bill 0 from 1 at 0, missing 1 to {largest - 1}, bill {largest} from 1 at 37"
+}
+
+test "with no copies, the whole range is missing" {
+  expect numbers(reconcile(4, 4, [])) == "missing 4 to 4"
+}
+
+test "a first number that's negative or above the last is refused" {
+  expect reconcile(3, 2, [damaged_batch()]) fails :first_is_above_last
+  expect reconcile(0, Int.min_value(), []) fails :first_is_above_last
+  expect reconcile(each(-1, Int.min_value()), each(-1, 3, largest), []) fails :first_is_negative
+}
+
+test "each phone number, the start time, its zone and the duration tell versions apart" {
+  (from, to) = each(
+    ("55 05 01 F0", "55 05 01 00"),
+    ("21 43", "21 44"),
+    ("09 30 15", "09 30 16"),
+    // This is the same instant.
+    ("09 30 15 2B 01", "10 30 15 2B 02"),
+    ("10 0C", "10 1C"),
+  )
+
+  expect numbers(reconcile(1, 1, [call(1), changed(call(1), from, to)])) == "disputed 1"
+}
+
+test "release causes, vendor fields, forms of length and headers don't" {
+  other = each(
+    call_bytes(1, 60, extra: "89 01 11"),
+    call_bytes(1, 60, extra: "89 00 90 01 42"),
+    call_bytes(1, 60, :long),
+    call_bytes(1, 60, :indefinite),
+    changed(call(1), "E2 23 82 01 01", "E2 24 82 02 00 01"),
+    changed(header_bytes(), "01 2C", "01 2D") + call(1),
+  )
+
+  expect numbers(reconcile(1, 1, [header_bytes() + call(1), other])) == "bill 1 from 1 at 9"
+}
+
+test "nor does the sign of a zone of zero" {
+  (east, west) = (changed(call(1), "2B 01", "2B 00"), changed(call(1), "2B 01", "2D 00"))
+  expect numbers(reconcile(1, 1, [east, west])) == "bill 1 from 1 at 0"
+}
+
+test "a copy that's passed twice counts twice" {
+  expect numbers(reconcile(1, 1, [call(1), longer(1), longer(1)])) == "bill 1 from 2 at 0"
+}
