@@ -15,9 +15,23 @@ pub data Bill { call: Call, copy_index: Size, start: Size, end: Size }
 // What became of one sequence number, or of a whole run of those that no copy gives.
 pub type Outcome = billed(Bill) | disputed(Natural) | missing(Run)
 
+// What became of one call.
+pub type Fate =
+  // The first appearance of the winning version, by copy and then by byte.
+  | billed
+  // A later appearance of the winning version.
+  | repeat
+  // Another version is in the most copies.
+  | outvoted
+  // Versions of its number tie for the most copies, whether or not it's one of them.
+  | disputed
+  | out_of_range
+
 pub data Reconciliation {
   // What `salvage` returns for each copy.
   reports: List<Report>,
+  // For each copy, an item for each of its report's pieces. Only a call has a fate.
+  fates: List<List<Fate?>>,
   // The whole range, in rising order.
   outcomes: List<Outcome>,
 }
@@ -31,7 +45,9 @@ export fn reconcile(first: Int, last: Int, copies: [[u8]]) -> Reconciliation fai
   range = Run { first, last }
   reports = copies.map(salvage)
   verdicts = settle(range, reports)
-  Reconciliation { reports, outcomes: list_outcomes(range, verdicts) }
+  fates =
+    List.filled_by(reports.size, i => reports[i].pieces.map(piece => fate(verdicts, i, piece)))
+  Reconciliation { reports, fates, outcomes: list_outcomes(range, verdicts) }
 }
 
 // What calls with one number have to share to be the same.
@@ -82,6 +98,17 @@ fn versions_in(range: Run, pieces: [Piece]) -> Set<Vote<Version>> {
   }
 
   ballot
+}
+
+fn fate(verdicts: Map<Natural, Verdict>, copy_index: Size, piece: Piece) -> Fate? {
+  :call(call) = piece.content else return none
+  verdict = verdicts.get(call.sequence) else return :out_of_range
+  match verdict {
+    :disputed => :disputed
+    :billed(bill) if bill.copy_index == copy_index and bill.start == piece.start => :billed
+    :billed(bill) if version_of(bill.call) == version_of(call) => :repeat
+    :billed(_) => :outvoted
+  }
 }
 
 // The missing numbers are the gaps between the verdicts, so the range itself is never walked.

@@ -34,21 +34,30 @@ fn numbers(reconciled: Reconciliation) -> Text {
   lines.join(", ")
 }
 
+// A semicolon comes between copies.
+fn fates(reconciled: Reconciliation) -> Text {
+  by_copy = reconciled.fates.map(row => row.filter_map(each => each?.name).join(" "))
+  by_copy.join("; ")
+}
+
 test "a damaged call is missing" {
   reconciled = reconcile(1, 3, [damaged_batch()])
   expect reconciled.reports == [salvage(damaged_batch())]
+  expect reconciled.fates == [[none, :billed, none, :billed, none]]
   expect numbers(reconciled) == "bill 1 from 1 at 9, missing 2 to 2, bill 3 from 1 at 83"
 }
 
 test "a partial resend fills the gap" {
   resend = concat([header_bytes(), call(2), trailer_bytes(1, 60)])
   reconciled = reconcile(1, 3, [damaged_batch(), resend])
+  expect fates(reconciled) == "billed billed; billed"
   expect numbers(reconciled) == "bill 1 from 1 at 9, bill 2 from 2 at 9, bill 3 from 1 at 83"
 }
 
 test "calls are billed once, in rising order, and only within the range" {
   calls = [1, 3, 2, 3, 9].flat_map(call)
   reconciled = reconcile(2, 3, [concat([header_bytes(), calls, trailer_bytes(2, 120)])])
+  expect fates(reconciled) == "out_of_range billed billed repeat out_of_range"
   expect numbers(reconciled) == "bill 2 from 1 at 83, bill 3 from 1 at 46"
 }
 
@@ -62,18 +71,27 @@ fn rival_copies() -> (List<u8>, List<u8>) {
 test "versions in as many copies are disputed, however often one is repeated" {
   (one, other) = rival_copies()
   reconciled = reconcile(1, 2, [one, other])
+  expect fates(reconciled) == "billed disputed disputed; repeat disputed"
   expect numbers(reconciled) == "bill 1 from 1 at 9, disputed 2"
 }
 
 test "a third copy settles the dispute" {
   (one, other) = rival_copies()
   reconciled = reconcile(1, 2, [one, other, call(2)])
+  expect fates(reconciled) == "billed outvoted outvoted; repeat billed; repeat"
   expect numbers(reconciled) == "bill 1 from 1 at 9, bill 2 from 2 at 46"
+}
+
+test "a version in fewer copies than those that tie is disputed too" {
+  both = call(1) + longer(1)
+  expect fates(reconcile(1, 1, [call_bytes(1, 5), both, both]))
+    == "disputed; disputed disputed; disputed disputed"
 }
 
 test "the first appearance is billed with its own release cause" {
   with_cause = call_bytes(1, 60, extra: "89 01 10")
   reconciled = reconcile(1, 1, [with_cause + trailer_bytes(1, 60), call(1) + trailer_bytes(1, 61)])
+  expect fates(reconciled) == "billed; repeat"
   expect reconciled.outcomes is [:billed(Bill { copy_index: 0, start: 0, end: 40, call: billed })]
     and billed.release_cause == :code(16)
 }
@@ -83,6 +101,7 @@ test "the widest range costs nothing, and a call after a copy's trailer takes no
   expect reconciled.reports[0].pieces.is_empty()
   expect reconciled.reports[1].pieces[2]
     == Piece { start: 45, end: 82, content: :damaged(:after_trailer) }
+  expect fates(reconciled) == "; billed"
   expect numbers(reconciled) == "missing 0 to 1, bill 2 from 2 at 0, missing 3 to {largest}"
 }
 
