@@ -34,6 +34,10 @@ pub data Reconciliation {
   fates: List<List<Fate?>>,
   // The whole range, in rising order.
   outcomes: List<Outcome>,
+  // The totals of the calls that are billed.
+  billed: Totals,
+  // How those compare with the trailer that most copies have for the whole range.
+  comparison: Comparison,
 }
 
 // Reconciles the copies of the batch whose calls are numbered from `first` to `last`. Any bytes are
@@ -47,7 +51,14 @@ export fn reconcile(first: Int, last: Int, copies: [[u8]]) -> Reconciliation fai
   verdicts = settle(range, reports)
   fates =
     List.filled_by(reports.size, i => reports[i].pieces.map(piece => fate(verdicts, i, piece)))
-  Reconciliation { reports, fates, outcomes: list_outcomes(range, verdicts) }
+  outcomes = list_outcomes(range, verdicts)
+  billed = add_up(outcomes)
+  comparison: Comparison = match choose_trailer(range, reports) {
+    some(stated) => compare_totals(stated, billed)
+    none => :no_trailer
+  }
+
+  Reconciliation { reports, fates, outcomes, billed, comparison }
 }
 
 // What calls with one number have to share to be the same.
@@ -135,4 +146,38 @@ fn list_outcomes(range: Run, verdicts: Map<Natural, Verdict>) -> List<Outcome> {
   }
 
   outcomes
+}
+
+fn add_up(outcomes: [Outcome]) -> Totals {
+  var calls = 0, seconds = 0
+  for outcome in outcomes {
+    :billed(bill) = outcome else continue
+    calls += 1
+    seconds += bill.call.seconds
+  }
+
+  Totals { calls, seconds }
+}
+
+// Asks each copy how many seconds its trailer gives for as many calls as the range has. A partial
+// resend's trailer counts fewer, so it answers another question.
+fn choose_trailer(range: Run, reports: [Report]) -> Totals? {
+  // No trailer can count the widest range.
+  calls = try (range.last - range.first).checked_add(1)
+
+  var trailers = Poll<Natural>.new()
+  for report in reports { trailers.cast(trailers_in(report.pieces)) }
+  leads = trailers.leads()
+  Totals { calls, seconds: try (try leads.get(calls)).winner }
+}
+
+fn trailers_in(pieces: [Piece]) -> Set<Vote<Natural>> {
+  var ballot = Set<Vote<Natural>>()
+  for piece in pieces {
+    if piece.content is :trailer(stated) {
+      ballot.add(Vote { question: stated.calls, answer: stated.seconds })
+    }
+  }
+
+  ballot
 }

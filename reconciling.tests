@@ -40,11 +40,22 @@ fn fates(reconciled: Reconciliation) -> Text {
   by_copy.join("; ")
 }
 
+fn totals(reconciled: Reconciliation) -> Text {
+  verdict: Text = match reconciled.comparison {
+    :no_trailer => "no trailer"
+    :agrees => "agrees"
+    :differs(gap) => "differs by {gap.calls} calls, {gap.seconds} s"
+  }
+
+  "{reconciled.billed.calls} calls, {reconciled.billed.seconds} s: {verdict}"
+}
+
 test "a damaged call is missing" {
   reconciled = reconcile(1, 3, [damaged_batch()])
   expect reconciled.reports == [salvage(damaged_batch())]
   expect reconciled.fates == [[none, :billed, none, :billed, none]]
   expect numbers(reconciled) == "bill 1 from 1 at 9, missing 2 to 2, bill 3 from 1 at 83"
+  expect totals(reconciled) == "2 calls, 120 s: differs by 1 calls, 60 s"
 }
 
 test "a partial resend fills the gap" {
@@ -52,6 +63,7 @@ test "a partial resend fills the gap" {
   reconciled = reconcile(1, 3, [damaged_batch(), resend])
   expect fates(reconciled) == "billed billed; billed"
   expect numbers(reconciled) == "bill 1 from 1 at 9, bill 2 from 2 at 9, bill 3 from 1 at 83"
+  expect totals(reconciled) == "3 calls, 180 s: agrees"
 }
 
 test "calls are billed once, in rising order, and only within the range" {
@@ -59,6 +71,7 @@ test "calls are billed once, in rising order, and only within the range" {
   reconciled = reconcile(2, 3, [concat([header_bytes(), calls, trailer_bytes(2, 120)])])
   expect fates(reconciled) == "out_of_range billed billed repeat out_of_range"
   expect numbers(reconciled) == "bill 2 from 1 at 83, bill 3 from 1 at 46"
+  expect totals(reconciled) == "2 calls, 120 s: agrees"
 }
 
 fn rival_copies() -> (List<u8>, List<u8>) {
@@ -73,6 +86,7 @@ test "versions in as many copies are disputed, however often one is repeated" {
   reconciled = reconcile(1, 2, [one, other])
   expect fates(reconciled) == "billed disputed disputed; repeat disputed"
   expect numbers(reconciled) == "bill 1 from 1 at 9, disputed 2"
+  expect totals(reconciled) == "1 calls, 60 s: differs by 1 calls, 60 s"
 }
 
 test "a third copy settles the dispute" {
@@ -80,6 +94,7 @@ test "a third copy settles the dispute" {
   reconciled = reconcile(1, 2, [one, other, call(2)])
   expect fates(reconciled) == "billed outvoted outvoted; repeat billed; repeat"
   expect numbers(reconciled) == "bill 1 from 1 at 9, bill 2 from 2 at 46"
+  expect totals(reconciled) == "2 calls, 120 s: agrees"
 }
 
 test "a version in fewer copies than those that tie is disputed too" {
@@ -94,6 +109,7 @@ test "the first appearance is billed with its own release cause" {
   expect fates(reconciled) == "billed; repeat"
   expect reconciled.outcomes is [:billed(Bill { copy_index: 0, start: 0, end: 40, call: billed })]
     and billed.release_cause == :code(16)
+  expect totals(reconciled) == "1 calls, 60 s: no trailer"
 }
 
 test "the widest range costs nothing, and a call after a copy's trailer takes no part" {
@@ -103,6 +119,7 @@ test "the widest range costs nothing, and a call after a copy's trailer takes no
     == Piece { start: 45, end: 82, content: :damaged(:after_trailer) }
   expect fates(reconciled) == "; billed"
   expect numbers(reconciled) == "missing 0 to 1, bill 2 from 2 at 0, missing 3 to {largest}"
+  expect totals(reconciled) == "1 calls, 60 s: no trailer"
 }
 
 test "the smallest and largest numbers can be billed" {
@@ -153,4 +170,38 @@ test "nor does the sign of a zone of zero" {
 
 test "a copy that's passed twice counts twice" {
   expect numbers(reconcile(1, 1, [call(1), longer(1), longer(1)])) == "bill 1 from 2 at 0"
+}
+
+test "the trailer in the most copies is used, however it's written" {
+  copies: List<[u8]> = [
+    call(1) + trailer_bytes(1, 60),
+    trailer_bytes(1, 50),
+    trailer_bytes(1, 50, :long),
+  ]
+  expect totals(reconcile(1, 1, copies)) == "1 calls, 60 s: differs by 0 calls, -10 s"
+}
+
+test "the trailers of partial resends don't outvote the batch's" {
+  resend = call(2) + trailer_bytes(1, 60)
+  expect totals(reconcile(1, 3, [resend, resend, damaged_batch()])) == "3 calls, 180 s: agrees"
+}
+
+test "a trailer that isn't returned isn't considered" {
+  stray = trailer_bytes(1, 60) + call(1)
+  after_the_end = concat([call(9), trailer_bytes(1, 60), trailer_bytes(2, 120)])
+  expect totals(reconcile(1, 1, [stray])) == "1 calls, 60 s: no trailer"
+  expect totals(reconcile(1, 2, [after_the_end, call(1) + call(2)])) == "2 calls, 120 s: no trailer"
+}
+
+test "a trailer never settles a dispute" {
+  reconciled = reconcile(1, 1, [call(1) + trailer_bytes(1, 60), longer(1)])
+  expect numbers(reconciled) == "disputed 1"
+  expect totals(reconciled) == "0 calls, 0 s: differs by 1 calls, 60 s"
+}
+
+test "the largest trailer counts the range from 1, and not the one from 0" {
+  copies: List<[u8]> = [trailer_bytes(largest, largest)]
+  expect totals(reconcile(1, largest, copies))
+    == "0 calls, 0 s: differs by {largest} calls, {largest} s"
+  expect totals(reconcile(0, largest, copies)) == "0 calls, 0 s: no trailer"
 }

@@ -220,11 +220,16 @@ fn compare(pieces: [Piece], found: Totals) -> Comparison {
   claim is_fair_comparison(result, pieces, found)
 
   for piece in reverse pieces {
-    :trailer(stated) = piece.content else continue
-    if stated == found { return :agrees }
-    calls = stated.calls - found.calls
-    return :differs(Difference { calls, seconds: stated.seconds - found.seconds })
+    if piece.content is :trailer(stated) { return compare_totals(stated, found) }
   }
 
   :no_trailer
+}
+
+fn compare_totals(stated: Totals, found: Totals) -> Comparison {
+  if stated == found { return :agrees }
+  :differs(Difference {
+    calls: stated.calls - found.calls,
+    seconds: stated.seconds - found.seconds,
+  })
 }
