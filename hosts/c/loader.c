@@ -1,10 +1,13 @@
-// A small loader, which prints what the library finds in a batch file. A real one would price the
-// calls. It exits with 0 for a clean batch, 1 for one that needs attention, and 2 if it can't tell.
+// A small loader, which prints what the library finds in a batch file, or in several copies of one.
+// A real one would price the calls. It exits with 0 for a clean batch, 1 for one that needs
+// attention, and 2 if it can't tell.
 #include "salvager.h"
 
+#include <errno.h>
 #include <inttypes.h>
 #include <stdio.h>
 #include <stdlib.h>
+#include <string.h>
 #include <time.h>
 
 enum { exit_clean, exit_needs_attention, exit_trouble };
@@ -19,11 +22,24 @@ static uint8_t *read_all(FILE *file, size_t *size) {
     bytes = larger;
     *size += fread(bytes + *size, 1, capacity - *size, file);
     if (ferror(file)) break;
-    if (*size < capacity) return bytes;
+    if (*size == capacity) continue;
+
+    // Many small copies may be held at once, so none keeps its spare room.
+    uint8_t *trimmed = realloc(bytes, *size + 1);
+    return trimmed ? trimmed : bytes;
   }
 
   free(bytes);
   return NULL;
+}
+
+// Returns the file's bytes, which the caller frees, or else prints why not and returns NULL.
+static uint8_t *read_file(const char *path, size_t *size) {
+  FILE *file = fopen(path, "rb");
+  uint8_t *bytes = file ? read_all(file, size) : NULL;
+  if (!bytes) perror(path);
+  if (file) fclose(file);
+  return bytes;
 }
 
 static void print_time(salvager_LocalTime time) {
@@ -74,13 +90,11 @@ static void print_piece(const salvager_Piece *piece) {
     print_damage(&content->damaged);
     break;
   }
-
-  putchar('\n');
 }
 
-static void print_totals(const salvager_Report *report) {
-  printf("found %" PRId64 " calls, %" PRId64 " s: ", report->found.calls, report->found.seconds);
-  switch (report->comparison.kind) {
+static void print_totals(const char *verb, salvager_Totals totals, salvager_Comparison comparison) {
+  printf("%s %" PRId64 " calls, %" PRId64 " s: ", verb, totals.calls, totals.seconds);
+  switch (comparison.kind) {
   case salvager_Comparison_no_trailer:
     puts("there is no trailer");
     break;
@@ -89,7 +103,7 @@ static void print_totals(const salvager_Report *report) {
     break;
   case salvager_Comparison_differs:
     printf("the trailer differs by %+" PRId64 " calls, %+" PRId64 " s\n",
-           report->comparison.differs.calls, report->comparison.differs.seconds);
+           comparison.differs.calls, comparison.differs.seconds);
     break;
   }
 }
@@ -99,24 +113,17 @@ static bool print_report(const salvager_Report *report) {
   bool is_clean = report->comparison.kind == salvager_Comparison_agrees;
   for (size_t i = 0; i < report->pieces.size; i++) {
     print_piece(&report->pieces.data[i]);
+    putchar('\n');
     if (report->pieces.data[i].content.kind == salvager_Content_damaged) is_clean = false;
   }
 
-  print_totals(report);
+  print_totals("found", report->found, report->comparison);
   return is_clean;
 }
 
-int main(int argc, char **argv) {
-  if (argc != 2) {
-    fputs("usage: loader BATCH\n", stderr);
-    return exit_trouble;
-  }
-
+static int salvage_file(const char *path) {
   size_t size;
-  FILE *file = fopen(argv[1], "rb");
-  uint8_t *batch = file ? read_all(file, &size) : NULL;
-  if (!batch) perror(argv[1]);
-  if (file) fclose(file);
+  uint8_t *batch = read_file(path, &size);
   if (!batch) return exit_trouble;
 
   // Unlike salvager_salvage, this form doesn't abort the process if memory runs out.
@@ -125,16 +132,122 @@ int main(int argc, char **argv) {
   salvager_TryStatus status = salvager_try_salvage(&heap, (salvager_Bytes){batch, size}, &report);
   free(batch);
   if (status != salvager_RETURNED) {
-    fprintf(stderr, "%s: %s\n", argv[1], salvager_stopped());
+    fprintf(stderr, "%s: %s\n", path, salvager_stopped());
     return exit_trouble;
   }
 
   bool is_clean = print_report(&report);
   salvager_free_heap(&heap);
+  return is_clean ? exit_clean : exit_needs_attention;
+}
+
+static const char *const fate_names[] = {
+    [salvager_Fate_billed] = "billed",
+    [salvager_Fate_repeat] = "repeat",
+    [salvager_Fate_outvoted] = "outvoted",
+    [salvager_Fate_disputed] = "disputed",
+    [salvager_Fate_out_of_range] = "out of range",
+};
+
+static void print_outcome(const salvager_Outcome *outcome) {
+  switch (outcome->kind) {
+  case salvager_Outcome_billed:
+    printf("bill %" PRId64 " from copy %" PRId64 " at %" PRId64 "\n", outcome->billed.call.sequence,
+           outcome->billed.copy_index + 1, outcome->billed.start);
+    break;
+  case salvager_Outcome_disputed:
+    printf("disputed %" PRId64 "\n", outcome->disputed);
+    break;
+  case salvager_Outcome_missing:
+    printf("missing %" PRId64 " to %" PRId64 "\n", outcome->missing.first, outcome->missing.last);
+    break;
+  }
+}
+
+static void print_reconciliation(const salvager_Reconciliation *merged) {
+  for (size_t copy = 0; copy < merged->reports.size; copy++) {
+    printf("copy %zu\n", copy + 1);
+    const salvager_PieceList *pieces = &merged->reports.data[copy].pieces;
+    for (size_t i = 0; i < pieces->size; i++) {
+      salvager_FateOrNone fate = merged->fates.data[copy].data[i];
+      print_piece(&pieces->data[i]);
+      if (fate.is_some) printf(" [%s]", fate_names[fate.value]);
+      putchar('\n');
+    }
+  }
+
+  for (size_t i = 0; i < merged->outcomes.size; i++) print_outcome(&merged->outcomes.data[i]);
+  print_totals("billed", merged->billed, merged->comparison);
+}
+
+static int reconcile_copies(int64_t first, int64_t last, salvager_BytesSlice copies) {
+  salvager_Heap heap = {0};
+  salvager_ReconciliationOrRefusedRange result;
+  if (salvager_try_reconcile(&heap, first, last, copies, &result) != salvager_RETURNED) {
+    fprintf(stderr, "%s\n", salvager_stopped());
+    return exit_trouble;
+  }
+
+  int code = exit_trouble;
+  if (result.kind == salvager_ReconciliationOrRefusedRange_ok) {
+    print_reconciliation(&result.ok);
+    bool agrees = result.ok.comparison.kind == salvager_Comparison_agrees;
+    code = agrees ? exit_clean : exit_needs_attention;
+  } else {
+    fprintf(stderr, "%" PRId64 " to %" PRId64 ": not a range of sequence numbers\n", first, last);
+  }
+
+  salvager_free_heap(&heap);
+  return code;
+}
+
+// Reads plain digits, or else prints why not and returns false. strtoll alone would accept a sign
+// or a leading space.
+static bool read_number(const char *text, int64_t *number) {
+  errno = 0;
+  *number = strtoll(text, NULL, 10);
+  if (*text && !text[strspn(text, "0123456789")] && errno == 0) return true;
+
+  fprintf(stderr, "%s: not plain digits up to %" PRId64 "\n", text, INT64_MAX);
+  return false;
+}
+
+static int reconcile_files(const char *from, const char *to, char **paths, size_t count) {
+  int64_t first, last;
+  if (!read_number(from, &first) || !read_number(to, &last)) return exit_trouble;
+
+  salvager_Bytes *copies = calloc(count, sizeof *copies);
+  if (!copies) {
+    perror("loader");
+    return exit_trouble;
+  }
+
+  size_t loaded = 0;
+  for (; loaded < count; loaded++) {
+    copies[loaded].data = read_file(paths[loaded], &copies[loaded].size);
+    if (!copies[loaded].data) break;
+  }
+
+  int code = exit_trouble;
+  if (loaded == count) code = reconcile_copies(first, last, (salvager_BytesSlice){copies, count});
+  for (size_t i = 0; i < loaded; i++) free((void *)copies[i].data);
+  free(copies);
+  return code;
+}
+
+int main(int argc, char **argv) {
+  bool is_reconciling = argc > 1 && strcmp(argv[1], "--reconcile") == 0;
+  if (is_reconciling ? argc < 5 : argc != 2) {
+    fputs("usage: loader BATCH\n       loader --reconcile FIRST LAST COPY...\n", stderr);
+    return exit_trouble;
+  }
+
+  int code = is_reconciling ? reconcile_files(argv[2], argv[3], argv + 4, argc - 4)
+                            : salvage_file(argv[1]);
   if (fflush(stdout) != 0 || ferror(stdout)) {
     perror("standard output");
     return exit_trouble;
   }
 
-  return is_clean ? exit_clean : exit_needs_attention;
+  return code;
 }

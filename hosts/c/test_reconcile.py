@@ -1,0 +1,102 @@
+"""Runs the built loader with --reconcile."""
+import re
+import tempfile
+import unittest
+from pathlib import Path
+
+from test_loader import load, run
+from test_strays import C1, C2, C3, C9, H, T1_60, T2_120, T3_180
+
+LARGEST = 2**63 - 1
+X = C2[:-1] + b"\x0D"
+D2 = C2[:-2] + b"\x13\x0C"
+DAMAGED = H + C1 + X + C3 + T3_180
+RIVALS = [H + C1 + D2 + D2 + T2_120, H + C1 + C2 + T2_120]
+
+
+def reconcile(first, last, copies):
+    """Returns the loader's exit code and the lines that it printed."""
+    with tempfile.TemporaryDirectory() as folder:
+        paths = [Path(folder, str(i)) for i in range(len(copies))]
+        for path, copy in zip(paths, copies):
+            path.write_bytes(copy)
+        done = run("--reconcile", str(first), str(last), *paths)
+    assert done.stderr == "", done.stderr
+    return done.returncode, done.stdout.splitlines()
+
+
+class Reconcile(unittest.TestCase):
+    def check(self, first, last, copies, fates, last_lines, code):
+        """Expects each copy's pieces as salvaging prints them, with these fates after its calls."""
+        expected, fates = [], iter(fates)
+        for number, copy in enumerate(copies, 1):
+            expected.append(f"copy {number}")
+            expected += [f"{line} [{next(fates)}]" if re.match(r"\S+ call ", line) else line
+                         for line in load(copy)[1][:-1]]
+        self.assertEqual(list(fates), [])
+        self.assertEqual(reconcile(first, last, copies), (code, expected + last_lines))
+
+    def test_one_damaged_copy(self):
+        self.assertEqual(reconcile(1, 3, [DAMAGED]), (1, [
+            "copy 1",
+            "0..9 header: switch 7, batch 300",
+            "9..46 call 1: 5550100 to 1234 at 2027-01-06T09:30:15+01:00 for 60 s [billed]",
+            "46..83 damaged: the duration is invalid",
+            "83..120 call 3: 5550100 to 1234 at 2027-01-06T09:30:15+01:00 for 60 s [billed]",
+            "120..129 trailer: 3 calls, 180 s",
+            "bill 1 from copy 1 at 9",
+            "missing 2 to 2",
+            "bill 3 from copy 1 at 83",
+            "billed 2 calls, 120 s: the trailer differs by +1 calls, +60 s",
+        ]))
+
+    def test_a_partial_resend_makes_the_trailer_agree_despite_damage(self):
+        self.check(1, 3, [DAMAGED, H + C2 + T1_60], ["billed"] * 3, [
+            "bill 1 from copy 1 at 9", "bill 2 from copy 2 at 9", "bill 3 from copy 1 at 83",
+            "billed 3 calls, 180 s: the trailer agrees"], 0)
+
+    def test_repeats_and_calls_out_of_range(self):
+        self.check(2, 3, [H + C1 + C3 + C2 + C3 + C9 + T2_120],
+                   ["out of range", "billed", "billed", "repeat", "out of range"], [
+            "bill 2 from copy 1 at 83", "bill 3 from copy 1 at 46",
+            "billed 2 calls, 120 s: the trailer agrees"], 0)
+
+    def test_a_dispute(self):
+        self.check(1, 2, RIVALS, ["billed", "disputed", "disputed", "repeat", "disputed"], [
+            "bill 1 from copy 1 at 9", "disputed 2",
+            "billed 1 calls, 60 s: the trailer differs by +1 calls, +60 s"], 1)
+
+    def test_a_third_copy_settles_it(self):
+        self.check(1, 2, RIVALS + [C2],
+                   ["billed", "outvoted", "outvoted", "repeat", "billed", "repeat"], [
+            "bill 1 from copy 1 at 9", "bill 2 from copy 2 at 46",
+            "billed 2 calls, 120 s: the trailer agrees"], 0)
+
+    def test_a_release_cause_and_trailers_that_tie(self):
+        with_cause = b"\xE2\x26" + C1[2:] + b"\x89\x01\x10"
+        self.check(1, 1, [with_cause + T1_60, C1 + T1_60[:-1] + b"\x3D"], ["billed", "repeat"], [
+            "bill 1 from copy 1 at 0", "billed 1 calls, 60 s: there is no trailer"], 1)
+
+    def test_the_widest_range_and_an_empty_copy(self):
+        self.check(0, LARGEST, [b"", C2 + T1_60 + C3], ["billed"], [
+            "missing 0 to 1", "bill 2 from copy 2 at 0", f"missing 3 to {LARGEST}",
+            "billed 1 calls, 60 s: there is no trailer"], 1)
+
+    def test_leading_zeros_are_decimal(self):
+        self.check("0" * 30 + "9", "010", [C9], ["billed"], [
+            "bill 9 from copy 1 at 0", "missing 10 to 10",
+            "billed 1 calls, 60 s: there is no trailer"], 1)
+
+    def test_bad_arguments_print_only_an_error(self):
+        with tempfile.NamedTemporaryFile() as file:
+            file.write(DAMAGED)
+            file.flush()
+            ranges = [("3", "2"), ("-1", "3"), ("1", "3x"), ("1", str(LARGEST + 1)), ("", "3"),
+                      ("+1", "3"), (" 1", "3"), ("-0", "3"), ("1", "0x3"), ("1", str(2**64 + 3))]
+            cases = [[*bounds, file.name] for bounds in ranges] + [
+                [], ["1"], ["1", "3"], ["1", "3", file.name, "no-such-file"], ["1", "3", "examples"]]
+            for arguments in cases:
+                with self.subTest(arguments):
+                    done = run("--reconcile", *arguments)
+                    self.assertEqual((done.returncode, done.stdout), (2, ""))
+                    self.assertNotEqual(done.stderr, "")
