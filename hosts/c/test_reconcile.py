@@ -94,7 +94,8 @@ class Reconcile(unittest.TestCase):
             ranges = [("3", "2"), ("-1", "3"), ("1", "3x"), ("1", str(LARGEST + 1)), ("", "3"),
                       ("+1", "3"), (" 1", "3"), ("-0", "3"), ("1", "0x3"), ("1", str(2**64 + 3))]
             cases = [[*bounds, file.name] for bounds in ranges] + [
-                [], ["1"], ["1", "3"], ["1", "3", file.name, "no-such-file"], ["1", "3", "examples"]]
+                [], ["1"], ["1", "3"], ["1", "3", "examples"],
+                ["1", "3", file.name, "no-such-file"]]
             for arguments in cases:
                 with self.subTest(arguments):
                     done = run("--reconcile", *arguments)
