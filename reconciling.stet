@@ -43,6 +43,27 @@ pub data Reconciliation {
 // Reconciles the copies of the batch whose calls are numbered from `first` to `last`. Any bytes are
 // accepted, and the result keeps no pointer into them.
 export fn reconcile(first: Int, last: Int, copies: [[u8]]) -> Reconciliation fails RefusedRange {
+  claim terminates
+  claim fails == (first < 0 or first > last)
+
+  // **Each copy** is salvaged on its own.
+  claim if succeeds { result.reports == copies.map(salvage) }
+
+  // **Every number** in the range has exactly one outcome, and no other number has any.
+  claim if succeeds {
+    every number: Int {
+      result.outcomes.count(outcome => covers(outcome, number)) == Int(first <= number <= last)
+    }
+  }
+
+  claim if succeeds { is_rising(result.outcomes) }
+
+  // **Totals.** They are those of the calls that are billed.
+  claim if succeeds {
+    result.billed.calls == result.outcomes.count(outcome => outcome is :billed(_))
+      and result.billed.seconds == result.outcomes.sum(charged_seconds)
+  }
+
   if first < 0 { fail :first_is_negative }
   if first > last { fail :first_is_above_last }
 
@@ -71,8 +92,17 @@ fn version_of(call: Call) -> Version {
 
 type Verdict = billed(Bill) | disputed
 
+// Whether each verdict is on a number in the range, and bills no other.
+spec fn fits(range: Run, verdicts: Map<Natural, Verdict>) -> Bool {
+  every number, verdict in verdicts {
+    range.has(number) and if verdict is :billed(bill) { bill.call.sequence == number } else { true }
+  }
+}
+
 // Returns the verdict on each number in the range that any copy gives.
 fn settle(range: Run, reports: [Report]) -> Map<Natural, Verdict> {
+  claim fits(range, result)
+
   leads = poll_versions(range, reports).leads()
 
   var verdicts = Map<Natural, Verdict>()
@@ -95,12 +125,18 @@ fn settle(range: Run, reports: [Report]) -> Map<Natural, Verdict> {
 
 // Asks each copy which versions it has of each number in the range.
 fn poll_versions(range: Run, reports: [Report]) -> Poll<Version> {
+  claim every vote: Vote<Version> {
+    if result.votes_for(vote) > 0 { range.has(vote.question) }
+  }
+
   var versions = Poll<Version>.new()
   for report in reports { versions.cast(versions_in(range, report.pieces)) }
   versions
 }
 
 fn versions_in(range: Run, pieces: [Piece]) -> Set<Vote<Version>> {
+  claim every vote in result { range.has(vote.question) }
+
   var ballot = Set<Vote<Version>>()
   for piece in pieces {
     if piece.content is :call(call) and range.has(call.sequence) {
@@ -124,11 +160,27 @@ fn fate(verdicts: Map<Natural, Verdict>, copy_index: Size, piece: Piece) -> Fate
 
 // The missing numbers are the gaps between the verdicts, so the range itself is never walked.
 fn list_outcomes(range: Run, verdicts: Map<Natural, Verdict>) -> List<Outcome> {
-  proved require every number, _ in verdicts { range.has(number) }
+  proved require fits(range, verdicts)
+  claim every number: Int {
+    result.count(outcome => covers(outcome, number)) == Int(range.has(number))
+  }
+
+  claim is_rising(result) and result.size <= 2 * verdicts.size + 1
 
   // This is the last number that's listed, since the next one may be too large for an Int.
   var outcomes = List<Outcome>(), listed = range.first - 1
-  for number in verdicts.keys().sorted() {
+  numbers = verdicts.keys().sorted()
+  for i, number in numbers {
+    invariant listed == if i == 0 { range.first - 1 } else { numbers[i - 1] }
+    invariant every each: Int {
+      outcomes.count(outcome => covers(outcome, each)) == Int(range.first <= each <= listed)
+    }
+
+    invariant is_rising(outcomes) and outcomes.size <= 2 * i
+    invariant if outcomes.last() is some(latest) {
+      last_number(latest) == listed and latest is not :missing(_)
+    }
+
     if listed < number - 1 {
       outcomes.push(:missing(Run { first: listed + 1, last: number - 1 }))
     }
@@ -149,8 +201,15 @@ fn list_outcomes(range: Run, verdicts: Map<Natural, Verdict>) -> List<Outcome> {
 }
 
 fn add_up(outcomes: [Outcome]) -> Totals {
+  // There are at most two for each entry of a Map, which is too few for the seconds to overflow.
+  proved require outcomes.size <= 1 << 33
+  claim result.calls == outcomes.count(outcome => outcome is :billed(_))
+  claim result.seconds == outcomes.sum(charged_seconds)
+
   var calls = 0, seconds = 0
-  for outcome in outcomes {
+  for i, outcome in outcomes {
+    invariant 0 <= calls <= i and 0 <= seconds <= calls * 100 * 3600
+
     :billed(bill) = outcome else continue
     calls += 1
     seconds += bill.call.seconds
