@@ -58,6 +58,11 @@ export fn reconcile(first: Int, last: Int, copies: [[u8]]) -> Reconciliation fai
 
   claim if succeeds { is_rising(result.outcomes) }
 
+  // **The version in the most copies** is billed, from one record. A tie is disputed.
+  claim if succeeds {
+    every outcome in result.outcomes { is_fair_outcome(result.reports, outcome) }
+  }
+
   // **Totals.** They are those of the calls that are billed.
   claim if succeeds {
     result.billed.calls == result.outcomes.count(outcome => outcome is :billed(_))
@@ -90,6 +95,20 @@ fn version_of(call: Call) -> Version {
   Version { calling, called, start_time, seconds }
 }
 
+fn vote_for(call: Call) -> Vote<Version> {
+  Vote { question: call.sequence, answer: version_of(call) }
+}
+
+// A call of the version that the vote is for.
+spec fn call_for(vote: Vote<Version>) -> Call {
+  Version { calling, called, start_time, seconds } = vote.answer
+  Call { sequence: vote.question, calling, called, start_time, seconds, release_cause: :absent }
+}
+
+spec fn outcome_of(number: Natural, verdict: Verdict) -> Outcome {
+  if verdict is :billed(bill) { :billed(bill) } else { :disputed(number) }
+}
+
 type Verdict = billed(Bill) | disputed
 
 // Whether each verdict is on a number in the range, and bills no other.
@@ -102,12 +121,37 @@ spec fn fits(range: Run, verdicts: Map<Natural, Verdict>) -> Bool {
 // Returns the verdict on each number in the range that any copy gives.
 fn settle(range: Run, reports: [Report]) -> Map<Natural, Verdict> {
   claim fits(range, result)
+  claim every number, verdict in result { is_fair_outcome(reports, outcome_of(number, verdict)) }
+  claim every number: Natural {
+    if range.has(number) and is_given(reports, number) { result.has(number) }
+  }
 
-  leads = poll_versions(range, reports).leads()
+  leads = leading_versions(range, reports)
 
   var verdicts = Map<Natural, Verdict>()
   for copy_index, report in reports {
-    for piece in report.pieces {
+    invariant every number, verdict in verdicts {
+      leads.has(number) and is_fair_outcome(reports, outcome_of(number, verdict))
+    }
+
+    invariant every call: Call {
+      if decides(leads, call) and not verdicts.has(call.sequence) {
+        every i in 0..copy_index { not has_version(reports[i].pieces, call) }
+      }
+    }
+
+    for at, piece in report.pieces {
+      invariant every number, verdict in verdicts {
+        leads.has(number) and is_fair_outcome(reports, outcome_of(number, verdict))
+      }
+
+      invariant every call: Call {
+        if decides(leads, call) and not verdicts.has(call.sequence) {
+          (every i in 0..copy_index { not has_version(reports[i].pieces, call) })
+            and every j in 0..at { not holds_version(report.pieces[j], call) }
+        }
+      }
+
       :call(call) = piece.content else continue
       if verdicts.has(call.sequence) { continue }
       lead = leads.get(call.sequence) else continue
@@ -123,25 +167,62 @@ fn settle(range: Run, reports: [Report]) -> Map<Natural, Verdict> {
   verdicts
 }
 
+// Whether meeting this call is enough for a verdict on its number.
+spec fn decides(leads: Map<Natural, Lead<Version>>, call: Call) -> Bool {
+  leads.get(call.sequence) is some(lead)
+    and (lead.winner is none or lead.winner == version_of(call))
+}
+
 // Asks each copy which versions it has of each number in the range.
-fn poll_versions(range: Run, reports: [Report]) -> Poll<Version> {
-  claim every vote: Vote<Version> {
-    if result.votes_for(vote) > 0 { range.has(vote.question) }
+fn leading_versions(range: Run, reports: [Report]) -> Map<Natural, Lead<Version>> {
+  claim every number: Natural {
+    result.has(number) == (range.has(number) and is_given(reports, number))
   }
 
+  claim every call: Call {
+    if result.get(call.sequence) is some(lead) {
+      wins(reports, call) == (lead.winner == version_of(call))
+    }
+  }
+
+  claim every number, lead in result { (lead.winner is not none) == has_winner(reports, number) }
+
   var versions = Poll<Version>.new()
-  for report in reports { versions.cast(versions_in(range, report.pieces)) }
-  versions
+  for i, report in reports {
+    invariant every call: Call {
+      versions.votes_for(vote_for(call))
+        == if range.has(call.sequence) { copies_with(reports[..i], call) } else { 0 }
+    }
+
+    versions.cast(versions_in(range, report.pieces))
+  }
+
+  prove every vote: Vote<Version> { vote_for(call_for(vote)) == vote }
+  prove every vote: Vote<Version> {
+    versions.votes_for(vote)
+      == if range.has(vote.question) { copies_with(reports, call_for(vote)) } else { 0 }
+  }
+
+  prove every call: Call {
+    if range.has(call.sequence) { wins(reports, call) == versions.is_won_by(vote_for(call)) }
+  }
+
+  leads = versions.leads()
+  prove every question, lead in leads {
+    if lead.winner is some(answer) { wins(reports, call_for(Vote { question, answer })) }
+  }
+
+  leads
 }
 
 fn versions_in(range: Run, pieces: [Piece]) -> Set<Vote<Version>> {
-  claim every vote in result { range.has(vote.question) }
+  claim every call: Call {
+    result.has(vote_for(call)) == (range.has(call.sequence) and has_version(pieces, call))
+  }
 
   var ballot = Set<Vote<Version>>()
   for piece in pieces {
-    if piece.content is :call(call) and range.has(call.sequence) {
-      ballot.add(Vote { question: call.sequence, answer: version_of(call) })
-    }
+    if piece.content is :call(call) and range.has(call.sequence) { ballot.add(vote_for(call)) }
   }
 
   ballot
@@ -158,6 +239,16 @@ fn fate(verdicts: Map<Natural, Verdict>, copy_index: Size, piece: Piece) -> Fate
   }
 }
 
+spec fn follows_from(range: Run, verdicts: Map<Natural, Verdict>, outcome: Outcome) -> Bool {
+  match outcome {
+    :billed(bill) => verdicts.get(bill.call.sequence) == :billed(bill)
+    :disputed(number) => verdicts.get(number) == :disputed
+    :missing(run) => range.has(run.first)
+      and range.has(run.last)
+      and every number, _ in verdicts { not run.has(number) }
+  }
+}
+
 // The missing numbers are the gaps between the verdicts, so the range itself is never walked.
 fn list_outcomes(range: Run, verdicts: Map<Natural, Verdict>) -> List<Outcome> {
   proved require fits(range, verdicts)
@@ -166,6 +257,7 @@ fn list_outcomes(range: Run, verdicts: Map<Natural, Verdict>) -> List<Outcome> {
   }
 
   claim is_rising(result) and result.size <= 2 * verdicts.size + 1
+  claim every outcome in result { follows_from(range, verdicts, outcome) }
 
   // This is the last number that's listed, since the next one may be too large for an Int.
   var outcomes = List<Outcome>(), listed = range.first - 1
@@ -176,6 +268,7 @@ fn list_outcomes(range: Run, verdicts: Map<Natural, Verdict>) -> List<Outcome> {
       outcomes.count(outcome => covers(outcome, each)) == Int(range.first <= each <= listed)
     }
 
+    invariant every outcome in outcomes { follows_from(range, verdicts, outcome) }
     invariant is_rising(outcomes) and outcomes.size <= 2 * i
     invariant if outcomes.last() is some(latest) {
       last_number(latest) == listed and latest is not :missing(_)

@@ -29,3 +29,61 @@ spec fn is_rising(outcomes: [Outcome]) -> Bool {
 spec fn charged_seconds(outcome: Outcome) -> Int {
   if outcome is :billed(bill) { bill.call.seconds } else { 0 }
 }
+
+// ---- Versions ----
+
+spec fn is_same_version(a: Call, b: Call) -> Bool {
+  a.sequence == b.sequence
+    and a.calling == b.calling
+    and a.called == b.called
+    and a.start_time.unix_seconds == b.start_time.unix_seconds
+    and a.start_time.utc_offset_minutes == b.start_time.utc_offset_minutes
+    and a.seconds == b.seconds
+}
+
+spec fn holds_version(piece: Piece, call: Call) -> Bool {
+  piece.content is :call(held) and is_same_version(held, call)
+}
+
+spec fn has_version(pieces: [Piece], call: Call) -> Bool {
+  any piece in pieces { holds_version(piece, call) }
+}
+
+spec fn copies_with(reports: [Report], call: Call) -> Int {
+  reports.count(report => has_version(report.pieces, call))
+}
+
+// Whether some copy has this version, and no other version of its number is in as many.
+spec fn wins(reports: [Report], call: Call) -> Bool {
+  copies_with(reports, call) > 0 and every other: Call {
+    if other.sequence == call.sequence and not is_same_version(other, call) {
+      copies_with(reports, other) < copies_with(reports, call)
+    }
+  }
+}
+
+spec fn is_given(reports: [Report], number: Int) -> Bool {
+  any call: Call { call.sequence == number and copies_with(reports, call) > 0 }
+}
+
+spec fn has_winner(reports: [Report], number: Int) -> Bool {
+  any call: Call { call.sequence == number and wins(reports, call) }
+}
+
+// Whether the bill is one piece of its copy in every value, and no earlier piece has its version.
+spec fn is_first_appearance(reports: [Report], bill: Bill) -> Bool {
+  report = reports.get(bill.copy_index) else return false
+  (every i in 0..bill.copy_index { not has_version(reports[i].pieces, bill.call) })
+    and any i, piece in report.pieces {
+      piece == Piece { start: bill.start, end: bill.end, content: :call(bill.call) }
+        and every j in 0..i { not holds_version(report.pieces[j], bill.call) }
+    }
+}
+
+spec fn is_fair_outcome(reports: [Report], outcome: Outcome) -> Bool {
+  match outcome {
+    :billed(bill) => wins(reports, bill.call) and is_first_appearance(reports, bill)
+    :disputed(number) => is_given(reports, number) and not has_winner(reports, number)
+    :missing(run) => every number in run.first..=run.last { not is_given(reports, number) }
+  }
+}

@@ -8,7 +8,7 @@ must not panic
 import ./ber { Natural }
 import ./layout
 import ./packed { LocalTime, PhoneNumber, Seconds }
-import ./poll { Poll, Vote }
+import ./poll { Lead, Poll, Vote }
 import ./records { Call, Element, Header, Problem, Record, Totals }
 
 pub type Content =
