@@ -63,6 +63,11 @@ export fn reconcile(first: Int, last: Int, copies: [[u8]]) -> Reconciliation fai
     every outcome in result.outcomes { is_fair_outcome(result.reports, outcome) }
   }
 
+  // **Each call** has the one fate that the rules give it.
+  claim if succeeds {
+    0 <= first <= last and has_fair_fates(Run { first, last }, result.reports, result.fates)
+  }
+
   // **Totals.** They are those of the calls that are billed.
   claim if succeeds {
     result.billed.calls == result.outcomes.count(outcome => outcome is :billed(_))
@@ -74,9 +79,12 @@ export fn reconcile(first: Int, last: Int, copies: [[u8]]) -> Reconciliation fai
 
   range = Run { first, last }
   reports = copies.map(salvage)
+  prove every i, report in reports { is_in_order(report.pieces) } by {
+    tiling_is_in_order(report.pieces, copies[i].size)
+  }
+
   verdicts = settle(range, reports)
-  fates =
-    List.filled_by(reports.size, i => reports[i].pieces.map(piece => fate(verdicts, i, piece)))
+  fates = list_fates(range, reports, verdicts)
   outcomes = list_outcomes(range, verdicts)
   billed = add_up(outcomes)
   comparison: Comparison = match choose_trailer(range, reports) {
@@ -118,22 +126,25 @@ spec fn fits(range: Run, verdicts: Map<Natural, Verdict>) -> Bool {
   }
 }
 
+spec fn are_fair(reports: [Report], verdicts: Map<Natural, Verdict>) -> Bool {
+  every number, verdict in verdicts { is_fair_outcome(reports, outcome_of(number, verdict)) }
+}
+
+spec fn is_settled(range: Run, reports: [Report], verdicts: Map<Natural, Verdict>) -> Bool {
+  fits(range, verdicts) and are_fair(reports, verdicts) and every number: Natural {
+    if range.has(number) and is_given(reports, number) { verdicts.has(number) }
+  }
+}
+
 // Returns the verdict on each number in the range that any copy gives.
 fn settle(range: Run, reports: [Report]) -> Map<Natural, Verdict> {
-  claim fits(range, result)
-  claim every number, verdict in result { is_fair_outcome(reports, outcome_of(number, verdict)) }
-  claim every number: Natural {
-    if range.has(number) and is_given(reports, number) { result.has(number) }
-  }
+  claim is_settled(range, reports, result)
 
   leads = leading_versions(range, reports)
 
   var verdicts = Map<Natural, Verdict>()
   for copy_index, report in reports {
-    invariant every number, verdict in verdicts {
-      leads.has(number) and is_fair_outcome(reports, outcome_of(number, verdict))
-    }
-
+    invariant fits(range, verdicts) and are_fair(reports, verdicts)
     invariant every call: Call {
       if decides(leads, call) and not verdicts.has(call.sequence) {
         every i in 0..copy_index { not has_version(reports[i].pieces, call) }
@@ -141,10 +152,7 @@ fn settle(range: Run, reports: [Report]) -> Map<Natural, Verdict> {
     }
 
     for at, piece in report.pieces {
-      invariant every number, verdict in verdicts {
-        leads.has(number) and is_fair_outcome(reports, outcome_of(number, verdict))
-      }
-
+      invariant fits(range, verdicts) and are_fair(reports, verdicts)
       invariant every call: Call {
         if decides(leads, call) and not verdicts.has(call.sequence) {
           (every i in 0..copy_index { not has_version(reports[i].pieces, call) })
@@ -226,6 +234,20 @@ fn versions_in(range: Run, pieces: [Piece]) -> Set<Vote<Version>> {
   }
 
   ballot
+}
+
+fn list_fates(range: Run, reports: [Report], verdicts: Map<Natural, Verdict>) -> List<List<Fate?>> {
+  proved require is_settled(range, reports, verdicts)
+  proved require every report in reports { is_in_order(report.pieces) }
+  claim has_fair_fates(range, reports, result)
+
+  prove every i, report in reports {
+    every j, piece in report.pieces { is_fair_fate(range, reports, i, j, fate(verdicts, i, piece)) }
+  } by {
+    fate_is_fair(range, reports, verdicts, i, j)
+  }
+
+  List.filled_by(reports.size, i => reports[i].pieces.map(piece => fate(verdicts, i, piece)))
 }
 
 fn fate(verdicts: Map<Natural, Verdict>, copy_index: Size, piece: Piece) -> Fate? {

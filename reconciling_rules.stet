@@ -87,3 +87,31 @@ spec fn is_fair_outcome(reports: [Report], outcome: Outcome) -> Bool {
     :missing(run) => every number in run.first..=run.last { not is_given(reports, number) }
   }
 }
+
+// Whether this is the fate of one piece of one copy.
+spec fn is_fair_fate(
+  range: Run,
+  reports: [Report],
+  copy_index: Int,
+  piece_index: Int,
+  fate: Fate?,
+) -> Bool {
+  report = reports.get(copy_index) else return false
+  piece = report.pieces.get(piece_index) else return false
+  :call(call) = piece.content else return fate is none
+  if call.sequence < range.first or call.sequence > range.last { return fate == :out_of_range }
+  if not has_winner(reports, call.sequence) { return fate == :disputed }
+  if not wins(reports, call) { return fate == :outvoted }
+
+  is_repeat = (any i in 0..copy_index { has_version(reports[i].pieces, call) })
+    or any j in 0..piece_index { holds_version(report.pieces[j], call) }
+
+  if is_repeat { fate == :repeat } else { fate == :billed }
+}
+
+spec fn has_fair_fates(range: Run, reports: [Report], fates: [List<Fate?>]) -> Bool {
+  fates.size == reports.size and every i, row in fates {
+    row.size == reports[i].pieces.size
+      and every j, fate in row { is_fair_fate(range, reports, i, j, fate) }
+  }
+}

@@ -1,6 +1,6 @@
 // Splits a batch of call records into what can be billed and what can't.
 
-part rules, lemmas, reconciling, reconciling_rules
+part rules, lemmas, reconciling, reconciling_rules, reconciling_lemmas
 
 // A panic would abort the loader. This covers the modules that are imported too.
 must not panic
