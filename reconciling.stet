@@ -74,6 +74,14 @@ export fn reconcile(first: Int, last: Int, copies: [[u8]]) -> Reconciliation fai
       and result.billed.seconds == result.outcomes.sum(charged_seconds)
   }
 
+  // **The trailer** that they're compared with is the one in the most copies.
+  claim if succeeds { is_compared_fairly(result, last - first + 1) }
+
+  // **No false all-clear.** The trailer never agrees while a number is disputed or missing.
+  claim if succeeds and result.comparison is :agrees {
+    every outcome in result.outcomes { outcome is :billed(_) }
+  }
+
   if first < 0 { fail :first_is_negative }
   if first > last { fail :first_is_above_last }
 
@@ -280,6 +288,7 @@ fn list_outcomes(range: Run, verdicts: Map<Natural, Verdict>) -> List<Outcome> {
 
   claim is_rising(result) and result.size <= 2 * verdicts.size + 1
   claim every outcome in result { follows_from(range, verdicts, outcome) }
+  claim result.size <= range.last - range.first + 1
 
   // This is the last number that's listed, since the next one may be too large for an Int.
   var outcomes = List<Outcome>(), listed = range.first - 1
@@ -291,7 +300,7 @@ fn list_outcomes(range: Run, verdicts: Map<Natural, Verdict>) -> List<Outcome> {
     }
 
     invariant every outcome in outcomes { follows_from(range, verdicts, outcome) }
-    invariant is_rising(outcomes) and outcomes.size <= 2 * i
+    invariant is_rising(outcomes) and outcomes.size <= min(2 * i, listed - range.first + 1)
     invariant if outcomes.last() is some(latest) {
       last_number(latest) == listed and latest is not :missing(_)
     }
@@ -336,21 +345,48 @@ fn add_up(outcomes: [Outcome]) -> Totals {
 // Asks each copy how many seconds its trailer gives for as many calls as the range has. A partial
 // resend's trailer counts fewer, so it answers another question.
 fn choose_trailer(range: Run, reports: [Report]) -> Totals? {
+  spec size = range.last - range.first + 1
+  claim if result is some(stated) {
+    is_chosen(reports, size, stated)
+  } else {
+    every stated: Totals { not is_chosen(reports, size, stated) }
+  }
+
   // No trailer can count the widest range.
   calls = try (range.last - range.first).checked_add(1)
 
   var trailers = Poll<Natural>.new()
-  for report in reports { trailers.cast(trailers_in(report.pieces)) }
+  for i, report in reports {
+    invariant every stated: Totals {
+      trailers.votes_for(vote_on(stated)) == copies_stating(reports[..i], stated)
+    }
+
+    trailers.cast(trailers_in(report.pieces))
+  }
+
+  prove every vote: Vote<Natural> {
+    trailers.votes_for(vote)
+      == copies_stating(reports, Totals { calls: vote.question, seconds: vote.answer })
+  }
+
+  prove every stated: Totals {
+    is_chosen(reports, stated.calls, stated) == trailers.is_won_by(vote_on(stated))
+  }
+
   leads = trailers.leads()
   Totals { calls, seconds: try (try leads.get(calls)).winner }
 }
 
+fn vote_on(stated: Totals) -> Vote<Natural> {
+  Vote { question: stated.calls, answer: stated.seconds }
+}
+
 fn trailers_in(pieces: [Piece]) -> Set<Vote<Natural>> {
+  claim every stated: Totals { result.has(vote_on(stated)) == has_trailer(pieces, stated) }
+
   var ballot = Set<Vote<Natural>>()
   for piece in pieces {
-    if piece.content is :trailer(stated) {
-      ballot.add(Vote { question: stated.calls, answer: stated.seconds })
-    }
+    if piece.content is :trailer(stated) { ballot.add(vote_on(stated)) }
   }
 
   ballot

@@ -115,3 +115,36 @@ spec fn has_fair_fates(range: Run, reports: [Report], fates: [List<Fate?>]) -> B
       and every j, fate in row { is_fair_fate(range, reports, i, j, fate) }
   }
 }
+
+// ---- The trailer ----
+
+spec fn has_trailer(pieces: [Piece], stated: Totals) -> Bool {
+  any piece in pieces { piece.content == :trailer(stated) }
+}
+
+spec fn copies_stating(reports: [Report], stated: Totals) -> Int {
+  reports.count(report => has_trailer(report.pieces, stated))
+}
+
+// Whether this trailer counts `size` calls, and is in more copies than any other that does.
+spec fn is_chosen(reports: [Report], size: Int, stated: Totals) -> Bool {
+  stated.calls == size and copies_stating(reports, stated) > 0 and every other: Totals {
+    if other.calls == size and other != stated {
+      copies_stating(reports, other) < copies_stating(reports, stated)
+    }
+  }
+}
+
+spec fn is_compared_fairly(reconciled: Reconciliation, size: Int) -> Bool {
+  Reconciliation { reports, billed, comparison, .. } = reconciled
+  match comparison {
+    :no_trailer => every stated: Totals { not is_chosen(reports, size, stated) }
+    :agrees => is_chosen(reports, size, billed)
+    :differs(gap) => any stated: Totals {
+      is_chosen(reports, size, stated)
+        and stated != billed
+        and stated.calls == billed.calls + gap.calls
+        and stated.seconds == billed.seconds + gap.seconds
+    }
+  }
+}
