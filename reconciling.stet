@@ -56,7 +56,9 @@ export fn reconcile(first: Int, last: Int, copies: [[u8]]) -> Reconciliation fai
     }
   }
 
-  claim if succeeds { is_rising(result.outcomes) }
+  claim if succeeds {
+    is_rising(result.outcomes) and spans(result.outcomes, first, last)
+  }
 
   // **The version in the most copies** is billed, from one record. A tie is disputed.
   claim if succeeds {
@@ -69,10 +71,7 @@ export fn reconcile(first: Int, last: Int, copies: [[u8]]) -> Reconciliation fai
   }
 
   // **Totals.** They are those of the calls that are billed.
-  claim if succeeds {
-    result.billed.calls == result.outcomes.count(outcome => outcome is :billed(_))
-      and result.billed.seconds == result.outcomes.sum(charged_seconds)
-  }
+  claim if succeeds { is_added_up(result) }
 
   // **The trailer** that they're compared with is the one in the most copies.
   claim if succeeds { is_compared_fairly(result, last - first + 1) }
@@ -101,6 +100,20 @@ export fn reconcile(first: Int, last: Int, copies: [[u8]]) -> Reconciliation fai
   }
 
   Reconciliation { reports, fates, outcomes, billed, comparison }
+}
+
+// **The order of the copies** changes no outcome, and not the comparison with the trailer.
+pub proof fn order_is_ignored(first: Int, last: Int, copies: [[u8]], reordered: [[u8]]) {
+  require 0 <= first <= last, is_permutation(copies, reordered)
+  claim if reconcile(first, last, copies) returns a
+      and reconcile(first, last, reordered) returns b {
+    are_same_outcomes(a.outcomes, b.outcomes) and a.comparison == b.comparison
+  }
+
+  if reconcile(first, last, copies) returns a and reconcile(first, last, reordered) returns b {
+    permutation_map(copies, reordered, salvage)
+    results_match(first, last, a, b)
+  }
 }
 
 // What calls with one number have to share to be the same.
@@ -288,7 +301,7 @@ fn list_outcomes(range: Run, verdicts: Map<Natural, Verdict>) -> List<Outcome> {
 
   claim is_rising(result) and result.size <= 2 * verdicts.size + 1
   claim every outcome in result { follows_from(range, verdicts, outcome) }
-  claim result.size <= range.last - range.first + 1
+  claim spans(result, range.first, range.last) and result.size <= range.last - range.first + 1
 
   // This is the last number that's listed, since the next one may be too large for an Int.
   var outcomes = List<Outcome>(), listed = range.first - 1
@@ -302,7 +315,9 @@ fn list_outcomes(range: Run, verdicts: Map<Natural, Verdict>) -> List<Outcome> {
     invariant every outcome in outcomes { follows_from(range, verdicts, outcome) }
     invariant is_rising(outcomes) and outcomes.size <= min(2 * i, listed - range.first + 1)
     invariant if outcomes.last() is some(latest) {
-      last_number(latest) == listed and latest is not :missing(_)
+      first_number(outcomes[0]) == range.first
+        and last_number(latest) == listed
+        and latest is not :missing(_)
     }
 
     if listed < number - 1 {

@@ -48,3 +48,85 @@ proof fn fate_is_fair(
     }
   }
 }
+
+// ---- The order of the copies ----
+
+// All that the claims on `reconcile` say about its outcomes, apart from which appearance is billed.
+spec fn are_right(first: Int, last: Int, reports: [Report], outcomes: [Outcome]) -> Bool {
+  is_rising(outcomes) and spans(outcomes, first, last) and every outcome in outcomes {
+    last_number(outcome) <= last and match outcome {
+      :billed(bill) => wins(reports, bill.call)
+      :disputed(number) => is_given(reports, number) and not has_winner(reports, number)
+      :missing(run) => every number in run.first..=run.last { not is_given(reports, number) }
+    }
+  }
+}
+
+proof fn counts_ignore_order(a: [Report], b: [Report]) {
+  require is_permutation(a, b)
+  claim every call: Call { copies_with(a, call) == copies_with(b, call) }
+  claim every stated: Totals { copies_stating(a, stated) == copies_stating(b, stated) }
+}
+
+proof fn right_in_any_order(first: Int, last: Int, a: [Report], b: [Report], outcomes: [Outcome]) {
+  require is_permutation(a, b), are_right(first, last, b, outcomes)
+  claim are_right(first, last, a, outcomes)
+
+  counts_ignore_order(a, b)
+  prove every call: Call { wins(a, call) == wins(b, call) }
+}
+
+// Only one list of outcomes is right, since each is fixed by where the one before it stops.
+proof fn outcomes_match_at(
+  first: Int,
+  last: Int,
+  reports: [Report],
+  a: [Outcome],
+  b: [Outcome],
+  i: Int,
+) {
+  require are_right(first, last, reports, a), are_right(first, last, reports, b), 0 <= i < a.size
+  decreases i
+  claim i < b.size and is_same_outcome(a[i], b[i])
+
+  if i > 0 { outcomes_match_at(first, last, reports, a, b, i - 1) }
+  prove i < b.size and first_number(a[i]) == first_number(b[i])
+  prove (a[i] is :missing(_)) == (b[i] is :missing(_))
+  if a[i] is :missing(_) {
+    prove i + 1 == a.size or is_given(reports, first_number(a[i + 1]))
+    prove i + 1 == b.size or is_given(reports, first_number(b[i + 1]))
+    prove last_number(a[i]) == last_number(b[i])
+  }
+}
+
+proof fn sums_match(a: [Outcome], b: [Outcome]) {
+  require are_same_outcomes(a, b)
+  claim a.count(outcome => outcome is :billed(_)) == b.count(outcome => outcome is :billed(_))
+  claim a.sum(charged_seconds) == b.sum(charged_seconds)
+}
+
+proof fn results_match(first: Int, last: Int, a: Reconciliation, b: Reconciliation) {
+  require is_permutation(a.reports, b.reports)
+  require are_right(first, last, a.reports, a.outcomes),
+    are_right(first, last, b.reports, b.outcomes)
+  require is_added_up(a), is_added_up(b)
+  require is_compared_fairly(a, last - first + 1), is_compared_fairly(b, last - first + 1)
+  claim are_same_outcomes(a.outcomes, b.outcomes)
+  claim a.comparison == b.comparison
+
+  right_in_any_order(first, last, a.reports, b.reports, b.outcomes)
+  prove every i in 0..a.outcomes.size {
+    i < b.outcomes.size and is_same_outcome(a.outcomes[i], b.outcomes[i])
+  } by {
+    outcomes_match_at(first, last, a.reports, a.outcomes, b.outcomes, i)
+  }
+
+  outcomes_match_at(first, last, a.reports, a.outcomes, b.outcomes, a.outcomes.size - 1)
+  outcomes_match_at(first, last, a.reports, b.outcomes, a.outcomes, b.outcomes.size - 1)
+  sums_match(a.outcomes, b.outcomes)
+  counts_ignore_order(a.reports, b.reports)
+  prove a.billed == b.billed
+  prove every stated: Totals {
+    is_chosen(a.reports, last - first + 1, stated) == is_chosen(b.reports, last - first + 1, stated)
+  }
+}

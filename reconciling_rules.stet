@@ -26,6 +26,17 @@ spec fn is_rising(outcomes: [Outcome]) -> Bool {
   }
 }
 
+spec fn spans(outcomes: [Outcome], first: Int, last: Int) -> Bool {
+  outcomes.size > 0
+    and first_number(outcomes[0]) == first
+    and last_number(outcomes[outcomes.size - 1]) == last
+}
+
+spec fn is_added_up(reconciled: Reconciliation) -> Bool {
+  reconciled.billed.calls == reconciled.outcomes.count(outcome => outcome is :billed(_))
+    and reconciled.billed.seconds == reconciled.outcomes.sum(charged_seconds)
+}
+
 spec fn charged_seconds(outcome: Outcome) -> Int {
   if outcome is :billed(bill) { bill.call.seconds } else { 0 }
 }
@@ -147,4 +158,19 @@ spec fn is_compared_fairly(reconciled: Reconciliation, size: Int) -> Bool {
         and stated.seconds == billed.seconds + gap.seconds
     }
   }
+}
+
+// ---- The order of the copies ----
+
+// Another order may bill another appearance of the same version.
+spec fn is_same_outcome(a: Outcome, b: Outcome) -> Bool {
+  if a is :billed(one) and b is :billed(other) {
+    is_same_version(one.call, other.call)
+  } else {
+    a == b
+  }
+}
+
+spec fn are_same_outcomes(a: [Outcome], b: [Outcome]) -> Bool {
+  a.size == b.size and every i in 0..a.size { is_same_outcome(a[i], b[i]) }
 }
