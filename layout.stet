@@ -30,9 +30,11 @@ pub spec fn is_phone_number(bytes: [u8]) -> Bool {
   1 <= key_count(bytes) <= 20 and every i in 0..key_count(bytes) { key(bytes, i) <= 0xB }
 }
 
+// The rest of `digits` is zero, so two numbers that read the same are equal.
 pub spec fn spells_phone_number(bytes: [u8], number: PhoneNumber) -> Bool {
   number.size == key_count(bytes)
-    and every i in 0..number.size { number.digits[i] == key_label(key(bytes, i)) }
+    and (every i in 0..number.size { number.digits[i] == key_label(key(bytes, i)) })
+    and every i in number.size..=20 { number.digits[i] == 0 }
 }
 
 spec fn is_decimal(byte: u8) -> Bool { byte / 16 <= 9 and byte % 16 <= 9 }
