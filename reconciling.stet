@@ -347,6 +347,7 @@ fn add_up(outcomes: [Outcome]) -> Totals {
 
   var calls = 0, seconds = 0
   for i, outcome in outcomes {
+    // No call lasts 100 hours.
     invariant 0 <= calls <= i and 0 <= seconds <= calls * 100 * 3600
 
     :billed(bill) = outcome else continue
@@ -382,10 +383,6 @@ fn choose_trailer(range: Run, reports: [Report]) -> Totals? {
   prove every vote: Vote<Natural> {
     trailers.votes_for(vote)
       == copies_stating(reports, Totals { calls: vote.question, seconds: vote.answer })
-  }
-
-  prove every stated: Totals {
-    is_chosen(reports, stated.calls, stated) == trailers.is_won_by(vote_on(stated))
   }
 
   leads = trailers.leads()

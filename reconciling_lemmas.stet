@@ -11,10 +11,6 @@ spec fn is_in_order(pieces: [Piece]) -> Bool {
 proof fn tiling_is_in_order(pieces: [Piece], end: Int) {
   require is_tiling(pieces, end)
   claim is_in_order(pieces)
-
-  prove every j in 0..pieces.size {
-    every i in 0..j { pieces[i].end <= pieces[j].start }
-  }
 }
 
 proof fn same_version_fares_alike(reports: [Report], a: Call, b: Call) {
@@ -35,17 +31,10 @@ proof fn fate_is_fair(
   claim is_fair_fate(range, reports, i, j, fate(verdicts, i, reports[i].pieces[j]))
 
   :call(call) = reports[i].pieces[j].content else return
-  prove has_version(reports[i].pieces, call)
-  prove copies_with(reports, call) > 0
-  prove is_given(reports, call.sequence)
   if verdicts.get(call.sequence) is some(:billed(bill)) {
     prove wins(reports, bill.call) and is_first_appearance(reports, bill)
     prove has_winner(reports, call.sequence)
-    if is_same_version(bill.call, call) {
-      same_version_fares_alike(reports, bill.call, call)
-    } else {
-      prove not wins(reports, call)
-    }
+    if is_same_version(bill.call, call) { same_version_fares_alike(reports, bill.call, call) }
   }
 }
 
@@ -62,17 +51,10 @@ spec fn are_right(first: Int, last: Int, reports: [Report], outcomes: [Outcome])
   }
 }
 
-proof fn counts_ignore_order(a: [Report], b: [Report]) {
-  require is_permutation(a, b)
-  claim every call: Call { copies_with(a, call) == copies_with(b, call) }
-  claim every stated: Totals { copies_stating(a, stated) == copies_stating(b, stated) }
-}
-
 proof fn right_in_any_order(first: Int, last: Int, a: [Report], b: [Report], outcomes: [Outcome]) {
   require is_permutation(a, b), are_right(first, last, b, outcomes)
   claim are_right(first, last, a, outcomes)
 
-  counts_ignore_order(a, b)
   prove every call: Call { wins(a, call) == wins(b, call) }
 }
 
@@ -95,7 +77,6 @@ proof fn outcomes_match_at(
   if a[i] is :missing(_) {
     prove i + 1 == a.size or is_given(reports, first_number(a[i + 1]))
     prove i + 1 == b.size or is_given(reports, first_number(b[i + 1]))
-    prove last_number(a[i]) == last_number(b[i])
   }
 }
 
@@ -121,11 +102,8 @@ proof fn results_match(first: Int, last: Int, a: Reconciliation, b: Reconciliati
     outcomes_match_at(first, last, a.reports, a.outcomes, b.outcomes, i)
   }
 
-  outcomes_match_at(first, last, a.reports, a.outcomes, b.outcomes, a.outcomes.size - 1)
   outcomes_match_at(first, last, a.reports, b.outcomes, a.outcomes, b.outcomes.size - 1)
   sums_match(a.outcomes, b.outcomes)
-  counts_ignore_order(a.reports, b.reports)
-  prove a.billed == b.billed
   prove every stated: Totals {
     is_chosen(a.reports, last - first + 1, stated) == is_chosen(b.reports, last - first + 1, stated)
   }
