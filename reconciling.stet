@@ -36,7 +36,7 @@ pub data Reconciliation {
   outcomes: List<Outcome>,
   // The totals of the calls that are billed.
   billed: Totals,
-  // How those compare with the trailer that most copies have for the whole range.
+  // How those compare with the trailer in the most copies, of those that count the whole range.
   comparison: Comparison,
 }
 
@@ -128,34 +128,7 @@ fn vote_for(call: Call) -> Vote<Version> {
   Vote { question: call.sequence, answer: version_of(call) }
 }
 
-// A call of the version that the vote is for.
-spec fn call_for(vote: Vote<Version>) -> Call {
-  Version { calling, called, start_time, seconds } = vote.answer
-  Call { sequence: vote.question, calling, called, start_time, seconds, release_cause: :absent }
-}
-
-spec fn outcome_of(number: Natural, verdict: Verdict) -> Outcome {
-  if verdict is :billed(bill) { :billed(bill) } else { :disputed(number) }
-}
-
 type Verdict = billed(Bill) | disputed
-
-// Whether each verdict is on a number in the range, and bills no other.
-spec fn fits(range: Run, verdicts: Map<Natural, Verdict>) -> Bool {
-  every number, verdict in verdicts {
-    range.has(number) and if verdict is :billed(bill) { bill.call.sequence == number } else { true }
-  }
-}
-
-spec fn are_fair(reports: [Report], verdicts: Map<Natural, Verdict>) -> Bool {
-  every number, verdict in verdicts { is_fair_outcome(reports, outcome_of(number, verdict)) }
-}
-
-spec fn is_settled(range: Run, reports: [Report], verdicts: Map<Natural, Verdict>) -> Bool {
-  fits(range, verdicts) and are_fair(reports, verdicts) and every number: Natural {
-    if range.has(number) and is_given(reports, number) { verdicts.has(number) }
-  }
-}
 
 // Returns the verdict on each number in the range that any copy gives.
 fn settle(range: Run, reports: [Report]) -> Map<Natural, Verdict> {
@@ -166,6 +139,8 @@ fn settle(range: Run, reports: [Report]) -> Map<Natural, Verdict> {
   var verdicts = Map<Natural, Verdict>()
   for copy_index, report in reports {
     invariant fits(range, verdicts) and are_fair(reports, verdicts)
+
+    // If a number has no verdict yet, no call that decides it has been passed.
     invariant every call: Call {
       if decides(leads, call) and not verdicts.has(call.sequence) {
         every i in 0..copy_index { not has_version(reports[i].pieces, call) }
@@ -194,12 +169,6 @@ fn settle(range: Run, reports: [Report]) -> Map<Natural, Verdict> {
   }
 
   verdicts
-}
-
-// Whether meeting this call is enough for a verdict on its number.
-spec fn decides(leads: Map<Natural, Lead<Version>>, call: Call) -> Bool {
-  leads.get(call.sequence) is some(lead)
-    and (lead.winner is none or lead.winner == version_of(call))
 }
 
 // Asks each copy which versions it has of each number in the range.
@@ -282,16 +251,6 @@ fn fate(verdicts: Map<Natural, Verdict>, copy_index: Size, piece: Piece) -> Fate
   }
 }
 
-spec fn follows_from(range: Run, verdicts: Map<Natural, Verdict>, outcome: Outcome) -> Bool {
-  match outcome {
-    :billed(bill) => verdicts.get(bill.call.sequence) == :billed(bill)
-    :disputed(number) => verdicts.get(number) == :disputed
-    :missing(run) => range.has(run.first)
-      and range.has(run.last)
-      and every number, _ in verdicts { not run.has(number) }
-  }
-}
-
 // The missing numbers are the gaps between the verdicts, so the range itself is never walked.
 fn list_outcomes(range: Run, verdicts: Map<Natural, Verdict>) -> List<Outcome> {
   proved require fits(range, verdicts)
@@ -303,7 +262,7 @@ fn list_outcomes(range: Run, verdicts: Map<Natural, Verdict>) -> List<Outcome> {
   claim every outcome in result { follows_from(range, verdicts, outcome) }
   claim spans(result, range.first, range.last) and result.size <= range.last - range.first + 1
 
-  // This is the last number that's listed, since the next one may be too large for an Int.
+  // `listed` is the last number so far, since the next one may be too large for an Int.
   var outcomes = List<Outcome>(), listed = range.first - 1
   numbers = verdicts.keys().sorted()
   for i, number in numbers {

@@ -1,6 +1,54 @@
-// The steps behind the claims on `reconcile`. None of this is compiled.
+// The steps behind the claims on `reconcile`, and the terms that its helpers' claims are written
+// in. None of this is compiled.
 
 part of salvager
+
+// ---- Verdicts ----
+
+// A call of the version that the vote is for.
+spec fn call_for(vote: Vote<Version>) -> Call {
+  Version { calling, called, start_time, seconds } = vote.answer
+  Call { sequence: vote.question, calling, called, start_time, seconds, release_cause: :absent }
+}
+
+spec fn outcome_of(number: Natural, verdict: Verdict) -> Outcome {
+  if verdict is :billed(bill) { :billed(bill) } else { :disputed(number) }
+}
+
+// Whether each verdict is on a number in the range, and bills no other.
+spec fn fits(range: Run, verdicts: Map<Natural, Verdict>) -> Bool {
+  every number, verdict in verdicts {
+    range.has(number) and if verdict is :billed(bill) { bill.call.sequence == number } else { true }
+  }
+}
+
+spec fn are_fair(reports: [Report], verdicts: Map<Natural, Verdict>) -> Bool {
+  every number, verdict in verdicts { is_fair_outcome(reports, outcome_of(number, verdict)) }
+}
+
+spec fn is_settled(range: Run, reports: [Report], verdicts: Map<Natural, Verdict>) -> Bool {
+  fits(range, verdicts) and are_fair(reports, verdicts) and every number: Natural {
+    if range.has(number) and is_given(reports, number) { verdicts.has(number) }
+  }
+}
+
+// Whether meeting this call is enough for a verdict on its number.
+spec fn decides(leads: Map<Natural, Lead<Version>>, call: Call) -> Bool {
+  leads.get(call.sequence) is some(lead)
+    and (lead.winner is none or lead.winner == version_of(call))
+}
+
+spec fn follows_from(range: Run, verdicts: Map<Natural, Verdict>, outcome: Outcome) -> Bool {
+  match outcome {
+    :billed(bill) => verdicts.get(bill.call.sequence) == :billed(bill)
+    :disputed(number) => verdicts.get(number) == :disputed
+    :missing(run) => range.has(run.first)
+      and range.has(run.last)
+      and every number, _ in verdicts { not run.has(number) }
+  }
+}
+
+// ---- Fates ----
 
 spec fn is_in_order(pieces: [Piece]) -> Bool {
   every j in 0..pieces.size {
