@@ -1,7 +1,8 @@
 # Damaged Call Record Salvager
 A library for a C loader. It decodes a phone switch's batch of BER call records, searches past damage
 for the next believable record, and accounts for every byte. It returns the calls, the damaged ranges
-and a comparison with the trailer's totals. Files and pricing stay with the loader.
+and a comparison with the trailer's totals. It also reconciles a batch with its resends, to say which
+calls to bill and which to ask for again. Files and pricing stay with the loader.
 
 ## Try it
 Build the library and the small loader in hosts/c, and give it a batch that has one bad length.
@@ -101,7 +102,7 @@ The switch never writes a record inside another. One that's spelled there, as in
 still believable: a call is returned, and a header or a trailer follows the rule below. If it begins
 in a call's required fields, as a huge sequence number can make it do, the outer call is held up.
 
-A call that appears twice is returned twice. The loader removes those that it has billed before.
+`salvage` returns a call twice if it appears twice. The loader removes those that it has billed before.
 
 ## Where a batch ends
 - A header never ends a batch. The first believable header before the batch's end is the batch's
@@ -124,6 +125,96 @@ The bytes can't always say where a batch ends, so this rule has limits:
   batch's header is lost.
 - The header that's returned is just the first, so it may be an old one, or one that damage spells.
 
+## Reconcile the copies of a batch
+Reconciling takes a batch's first and last sequence numbers, and any number of *copies*: the batch as
+it came, and whole or partial resends. This goes on from "Try it".
+
+```sh
+sed 's/#.*//' examples/resend.hex | xxd -r -p > dist/resend.ber
+dist/loader --reconcile 1 3 dist/damaged.ber dist/resend.ber
+```
+```text
+copy 1
+0..9 header: switch 7, batch 300
+9..49 call 1: 5550100 to 1234 at 2027-01-06T09:30:15+01:00 for 125 s, cause 16 [billed]
+49..86 damaged: the call record has a bad length or is cut short
+86..130 call 3: 5550102 to *100# at 2027-01-06T03:32:00-05:00 for 3600 s [billed]
+130..134 padding
+134..143 trailer: 3 calls, 3765 s
+copy 2
+0..9 header: switch 7, batch 300
+9..46 call 1: 5550100 to 1234 at 2027-01-06T09:30:15+01:00 for 125 s [repeat]
+46..83 call 2: 5550101 to 1234 at 2027-01-06T09:31:00+01:00 for 40 s [billed]
+83..92 trailer: 2 calls, 165 s
+bill 1 from copy 1 at 9
+bill 2 from copy 2 at 46
+bill 3 from copy 1 at 86
+billed 3 calls, 3765 s: the trailer agrees
+```
+Numbers that aren't billed are listed among the others, as in `missing 2 to 2` or `disputed 2`. The
+loader exits with 0 if the trailer agrees, even where copies were damaged, and otherwise with 1. With
+no copy, an unreadable one, a refused range, or a number that isn't plain digits up to
+9223372036854775807, it prints only an error and exits with 2.
+
+Each copy is salvaged on its own, and only the calls that are returned take part. Headers play no part.
+- Calls with the same number are the same *version* if both phone numbers, the start time with its
+  zone, and the duration read the same. Release causes, vendor fields and forms of length don't count.
+- For each number in the range, the version that's in the most copies wins. A copy counts once for
+  each version in it. If versions tie for the most, the number is *disputed* and isn't billed. A
+  number that no copy gives is *missing*.
+- The billed calls' totals are compared with one trailer. Of the returned trailers whose call count is
+  the range's size, it's the one in the most copies. If they tie, or there's none, there is no
+  trailer. A trailer never settles a dispute.
+
+| A call's fate | When |
+|-|-|
+| billed | It's the winning version's first appearance, by copy and then by byte |
+| repeat | It's a later appearance of the winning version |
+| outvoted | Another version won |
+| disputed | Its number is disputed |
+| out of range | Its number is outside the range |
+
+In C, the result has each copy's report in `reports`, and `fates.data[copy].data[piece]` is the fate of
+each piece that's a call. `outcomes` covers the range in rising order. A bill has the call, its
+`copy_index`, which counts from 0, and the `start` and `end` of its bytes.
+
+```c
+#include "salvager.h"
+
+void bill(const salvager_Call *call);
+void ask_again(int64_t first, int64_t last);
+
+// Bills the batch once its trailer agrees, and until then asks for the calls that it lacks. Returns
+// whether it was billed. A first number that's negative or above the last is refused.
+bool merge(int64_t first, int64_t last, salvager_BytesSlice copies) {
+  salvager_ReconciliationOrRefusedRange result = salvager_reconcile(first, last, copies);
+  if (result.kind == salvager_ReconciliationOrRefusedRange_failed) return false;
+
+  bool agrees = result.ok.comparison.kind == salvager_Comparison_agrees;
+  for (size_t i = 0; i < result.ok.outcomes.size; i++) {
+    const salvager_Outcome *each = &result.ok.outcomes.data[i];
+    if (each->kind == salvager_Outcome_billed && agrees) bill(&each->billed.call);
+    if (each->kind == salvager_Outcome_disputed) ask_again(each->disputed, each->disputed);
+    if (each->kind == salvager_Outcome_missing) ask_again(each->missing.first, each->missing.last);
+  }
+
+  salvager_drop_Reconciliation(&result.ok);
+  return agrees;
+}
+```
+Time and memory follow the size of the copies, and never that of the range. Three shuffled copies of a
+million calls, 135 MB in all, took 3 s in the library. With its printing, the loader took 7 s and
+800 MB.
+
+Counting copies has limits:
+- Damage that most copies share is believed. So is damage in the only copy that gives a number, and
+  a stale call or a copy of another batch, if its numbers fall in the range.
+- A file that's passed twice counts twice, so it can outvote a good copy.
+- The trailer only checks the count and the seconds. It can agree when a billed call has a wrong
+  phone number or start time.
+- The library keeps no state. Reconciling again with one more copy lists the earlier bills again, and
+  may change or dispute them, so the loader has to know what it has billed before.
+
 ## What's proved
 layout.stet states the layout above without any of the library's code, and the claims take "valid"
 and "believable" from there. For every input:
@@ -145,11 +236,28 @@ and "believable" from there. For every input:
   of its totals match, and otherwise the difference is exact. It can agree in a batch with damage.
 - `salvage` ends, and can't panic short of running out of memory. A phone number ends in a zero byte.
 
+For every range and list of copies:
+- Reconciling is refused exactly when the first number is negative or above the last. It ends, and
+  can't panic short of running out of memory.
+- Each copy's report is the one that `salvage` gives for it.
+- Every number in the range is exactly one of billed, disputed or missing. None is billed twice, and
+  none outside the range is listed. They come in rising order, and each run of missing numbers is whole.
+- A billed call is, in every value, one record of one copy. No other version of it is in as many
+  copies, and it's that version's first appearance.
+- A number is missing exactly when no copy gives it, and disputed exactly when its versions tie for
+  the most copies. Each call has the fate that the table above gives it.
+- The billed totals are those of the billed calls, and they're compared with the trailer that the rule
+  above picks. It never agrees while a number is disputed or missing.
+- The order of the copies never changes which versions are billed, which numbers are disputed or
+  missing, or the comparison with the trailer. It can change which appearance is billed, and so its
+  release cause.
+
 The proofs stop here:
 - They say what the bytes spell, and not what the switch meant. Damage that leaves a believable
   record is believed, even if it changed the duration, and so is a record that's inside another.
 - They rely on the calendar in Stet's standard library.
-- They end at the report that `salvage` returns. They don't cover the C around it, or how long it takes.
+- They end at what `salvage` and `reconcile` return. They don't cover the C around them, or the time and
+  memory that they take.
 
 ## What's only tested
 - That layout.stet says what this page does. The library is compared with examples that were worked
@@ -158,7 +266,11 @@ The proofs stop here:
   length's form from all that the layout allows. Plain tests show the exception, which is a record
   that spells another.
 - The reason that's given for damage inside a batch, other than a stray, and every reason's wording.
-- The C loader, the C example above, and that dropping a report or a text frees it.
+- That reconciling_rules.stet says what this page does. The library is compared with examples that
+  were worked by hand, and with a plain model on drawn copies.
+- The C loader, the C examples above, and that dropping a report, a reconciliation or a text frees it.
 - That the search stays quick on 16 MB of near misses, and on 8 MB of strays.
+- That reconciling stays quick on three copies of a million calls, on 300,000 versions of one number,
+  on 5,000 copies and on the widest range.
 
 The only check at run time is that `salvager_describe` stops if C passes it a malformed problem.

@@ -1,5 +1,5 @@
 #!/bin/sh
-# Builds the library and the C loader, and tests them and the example in README.md. It runs in the
+# Builds the library and the C loader, and tests them and the examples in README.md. It runs in the
 # package's folder.
 set -eu
 

@@ -1,4 +1,4 @@
-// Hosts the C example in README.md, for test_readme.py. It passes standard input to the example's
+// Hosts a C example in README.md, for test_readme.py. It passes standard input to the example's
 // `load`, and prints what is billed, what is held, and how many of the library's blocks are left.
 #include "salvager.h"
 

@@ -7,7 +7,13 @@ import unittest
 from pathlib import Path
 
 LOADER = os.environ["LOADER"]
-SAMPLE = bytes.fromhex(re.sub("#.*", "", Path("examples/damaged.hex").read_text()))
+
+
+def read_hex(path):
+    return bytes.fromhex(re.sub("#.*", "", Path(path).read_text()))
+
+
+SAMPLE = read_hex("examples/damaged.hex")
 
 
 def run(*arguments):
@@ -20,6 +26,17 @@ def load(batch):
         file.write(batch)
         file.flush()
         done = run(file.name)
+    assert done.stderr == "", done.stderr
+    return done.returncode, done.stdout.splitlines()
+
+
+def reconcile(first, last, copies):
+    """Returns the loader's exit code and the lines that it printed."""
+    with tempfile.TemporaryDirectory() as folder:
+        paths = [Path(folder, str(i)) for i in range(len(copies))]
+        for path, copy in zip(paths, copies):
+            path.write_bytes(copy)
+        done = run("--reconcile", str(first), str(last), *paths)
     assert done.stderr == "", done.stderr
     return done.returncode, done.stdout.splitlines()
 

@@ -1,17 +1,33 @@
-"""Checks what README.md shows, and runs its C example inside example_host.c."""
+"""Checks what README.md shows, and runs its C examples inside example_host.c."""
 import re
 import subprocess
 import tempfile
 import unittest
 from pathlib import Path
 
-from test_loader import SAMPLE, load
+from test_loader import SAMPLE, load, read_hex, reconcile
 
 MENDED = SAMPLE.replace(b"\xE2\x7B", b"\xE2\x23")
+RESEND = read_hex("examples/resend.hex")
+
+# Gives `merge` the sample as one copy, and whatever follows it as another.
+CALL_MERGE = """
+#include <inttypes.h>
+#include <stdio.h>
+
+void ask_again(int64_t first, int64_t last) {
+  printf("ask for %" PRId64 " to %" PRId64 "\\n", first, last);
+}
+
+bool load(const uint8_t *bytes, size_t size) {
+  salvager_Bytes copies[] = {{bytes, SAMPLE_SIZE}, {bytes + SAMPLE_SIZE, size - SAMPLE_SIZE}};
+  return merge(RANGE, (salvager_BytesSlice){copies, 2});
+}
+"""
 
 
-def first_block(language):
-    return re.search(f"```{language}\n(.*?)```", Path("README.md").read_text(), re.DOTALL)[1]
+def blocks(language):
+    return re.findall(f"```{language}\n(.*?)```", Path("README.md").read_text(), re.DOTALL)
 
 
 def run_example(source, batch):
@@ -27,10 +43,10 @@ def run_example(source, batch):
 
 
 class Readme(unittest.TestCase):
-    example = first_block("c")
+    example = blocks("c")[0]
 
     def test_the_loader_prints_what_is_shown(self):
-        self.assertEqual(load(SAMPLE)[1], first_block("text").splitlines())
+        self.assertEqual(load(SAMPLE)[1], blocks("text")[0].splitlines())
 
     def test_the_example_bills_the_calls_and_holds_the_damage(self):
         self.assertEqual(run_example(self.example, SAMPLE), [
@@ -55,3 +71,24 @@ class Readme(unittest.TestCase):
     def test_it_is_the_drop_that_frees_the_report(self):
         leaky = self.example.replace("salvager_drop_Report(&report);", "")
         self.assertEqual(run_example(leaky, SAMPLE)[-1], "1 blocks left")
+
+
+class ReadmeOnReconciling(unittest.TestCase):
+    def merge(self, first, last, resend):
+        settings = f"#define RANGE {first}, {last}\n#define SAMPLE_SIZE {len(SAMPLE)}\n"
+        return run_example(settings + blocks("c")[1] + CALL_MERGE, SAMPLE + resend)
+
+    def test_the_loader_prints_what_is_shown(self):
+        self.assertEqual(reconcile(1, 3, [SAMPLE, RESEND]), (0, blocks("text")[2].splitlines()))
+
+    def test_the_example_bills_a_batch_that_agrees(self):
+        self.assertEqual(self.merge(1, 3, RESEND), [
+            "bill 1 for 125 s", "bill 2 for 40 s", "bill 3 for 3600 s", "agrees", "0 blocks left"])
+
+    def test_the_example_asks_for_disputed_and_missing_calls(self):
+        self.assertEqual(self.merge(1, 5, RESEND.replace(b"\x20\x5C", b"\x20\x6C")), [
+            "ask for 1 to 1", "ask for 4 to 5", "doesn't agree", "0 blocks left"])
+
+    def test_a_refused_range_does_not_stop_the_caller(self):
+        for first, last in [(-1, 3), (3, 2)]:
+            self.assertEqual(self.merge(first, last, RESEND), ["doesn't agree", "0 blocks left"])

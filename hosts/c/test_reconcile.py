@@ -2,9 +2,8 @@
 import re
 import tempfile
 import unittest
-from pathlib import Path
 
-from test_loader import load, run
+from test_loader import load, reconcile, run
 from test_strays import C1, C2, C3, C9, H, T1_60, T2_120, T3_180
 
 LARGEST = 2**63 - 1
@@ -12,17 +11,6 @@ X = C2[:-1] + b"\x0D"
 D2 = C2[:-2] + b"\x13\x0C"
 DAMAGED = H + C1 + X + C3 + T3_180
 RIVALS = [H + C1 + D2 + D2 + T2_120, H + C1 + C2 + T2_120]
-
-
-def reconcile(first, last, copies):
-    """Returns the loader's exit code and the lines that it printed."""
-    with tempfile.TemporaryDirectory() as folder:
-        paths = [Path(folder, str(i)) for i in range(len(copies))]
-        for path, copy in zip(paths, copies):
-            path.write_bytes(copy)
-        done = run("--reconcile", str(first), str(last), *paths)
-    assert done.stderr == "", done.stderr
-    return done.returncode, done.stdout.splitlines()
 
 
 class Reconcile(unittest.TestCase):

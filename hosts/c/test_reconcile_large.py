@@ -3,7 +3,8 @@ import random
 import unittest
 
 from test_large import call_fields, element, trailer
-from test_reconcile import LARGEST, reconcile
+from test_loader import reconcile
+from test_reconcile import LARGEST
 
 
 def call(sequence, seconds):
