@@ -1,7 +1,15 @@
 # Notes
 
 ## Open questions
-None.
+**May a call be billed with a release cause that only an outvoted version has?** The ticket on causes
+has every call with the number vote, and bills the number's first appearance with the chosen cause.
+That appearance can be an outvoted version. Billing it would break rule 9, and could change the
+totals. Putting its cause on another record would break rule 9 too. So rule 9 is kept: outvoted calls
+vote, but are never billed. With C and D as two versions of a call, and semicolons between copies:
+- D/41; C/16; C/41 bills copy 3, the *winning version's* first appearance with cause 41.
+- If the winning version never has the chosen cause, the best of the causes that it does have is
+  billed, by the same count. So C/41; C; D/16 bills cause 41, and not 16.
+- If it has no readable cause, its first appearance is billed. So C; C; D/41 bills no cause.
 
 ## Rules that must always hold
 1. Every byte, a stray's too, belongs to exactly one record, header, trailer, padding run or damaged
@@ -24,9 +32,11 @@ holds disputed and out-of-range calls on purpose, and has these rules of its own
    and none outside the range is billed.
 9. A billed call is, in every value, one record of one copy, and no other version of it is in as
    many copies.
-10. The order of the copies never changes which versions are billed, which numbers are disputed or
-    missing, or the comparison with the trailer.
+10. The order of the copies never changes which versions are billed, a bill's readable cause, which
+    numbers are disputed or missing, or the comparison with the trailer.
 11. Time and memory follow the size of the copies, and never that of the range.
+12. Release causes never change which numbers are billed, disputed or missing, the billed totals, or
+    their comparison with the trailer.
 
 ## Other rules
 - A damaged range may cover several records, and any padding after them. Its reason is the problem
