@@ -7,10 +7,11 @@ import ./records { Call }
 import ./salvager { Outcome, Reconciliation, reconcile, salvage }
 import ./writer { WrittenCall }
 
-// There are few values, so that copies often share a number, a version or a trailer.
+// There are few values, so that copies often share a number, a version, a cause or a trailer.
 type Number = Int where 0 <= it <= 4
 type Minutes = Int where 0 <= it <= 2
-data Drawn { sequence: Number, minutes: Minutes, form: Form, has_cause: Bool, is_cut: Bool }
+type Cause = Int where 0 <= it <= 3  // 0 is unreadable.
+data Drawn { sequence: Number, minutes: Minutes, form: Form, cause: Cause?, is_cut: Bool }
 type Part = header | call(Drawn) | trailer(Number, Minutes) | noise
 
 // Each copy ends with a trailer, since one that's drawn among its parts is mostly a stray.
@@ -22,7 +23,7 @@ fn Part.bytes(self) -> List<u8> {
   match self {
     :header => header_bytes()
     :call(drawn) => {
-      extra = if drawn.has_cause { "89 01 10" } else { "" }
+      extra = if drawn.cause is some(code) { "89 01 {code.hex(2)}" } else { "" }
       bytes = call_bytes(drawn.sequence, 60 * drawn.minutes, drawn.form, extra)
       copy bytes[..bytes.size - Int(drawn.is_cut)]
     }
@@ -58,10 +59,24 @@ test "so is every way that four copies can give one call and its trailer" {
   expect_model_agrees(1, 1, List.filled_by(4, _ => copy kinds[each(0..kinds.size)]))
 }
 
-// Leaves out which appearance of a version is billed.
+test "and every way that four copies can give one call's cause" {
+  set_time_limit(120s)
+  (low, high) = (call_bytes(1, 60, extra: "89 01 10"), call_bytes(1, 60, extra: "89 01 29"))
+  kinds = [
+    call_bytes(1, 60, extra: "89 01 00"),
+    copy low,
+    copy high,
+    high + high + low,
+    call_bytes(1, 90, extra: "89 01 29"),
+  ]
+  expect_model_agrees(1, 1, List.filled_by(4, _ => copy kinds[each(0..kinds.size)]))
+}
+
+// Leaves out which appearance of a version is billed, but keeps its cause if that's readable.
 fn without_place(outcome: Outcome) -> Text {
   :billed(bill) = outcome else return "{outcome}"
-  "{bill.call.sequence} for {bill.call.seconds} s"
+  cause: Text = if bill.call.release_cause is :code(code) { ", cause {code}" } else { "" }
+  "{bill.call.sequence} for {bill.call.seconds} s{cause}"
 }
 
 test "the order of the copies changes nothing that's billed" (
@@ -88,4 +103,5 @@ test "two good copies of any call outvote one with any bit flipped" (
   outcomes = reconciled(call.sequence, call.sequence, [bad, good, good]).outcomes
   :billed(bill) = outcomes[0] else panic("not billed")
   expect bill.call == Call { ..call, release_cause: bill.call.release_cause }
+  if call.release_cause is :code(_) { expect bill.call == call }
 }

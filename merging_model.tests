@@ -1,7 +1,7 @@
 // A slow, plain reconciler, written from the rules. It starts from the pieces of each copy, calls
 // none of the library's code, and walks the whole range, so that has to be small.
 
-import ./records { Call, Totals }
+import ./records { Call, ReleaseCause, Totals }
 import ./salvager {
   Bill, Comparison, Difference, Fate, Outcome, Piece, Reconciliation, Report, Run,
 }
@@ -26,6 +26,23 @@ fn copies_with(all: [Bill], call: Call) -> Int {
   Set.of(all.filter(each => is_same(each.call, call)).map(each => each.copy_index)).size
 }
 
+// Picks one of the winning version's appearances. Every call that's `given` its number has a say.
+fn with_settled_cause(given: [Bill], winning: [Bill]) -> Bill {
+  var chosen = winning[0], most = 0
+  for code in 1..=127 {
+    cause: ReleaseCause = :code(u8(code))
+    first = winning.first_where(each => each.call.release_cause == cause) else continue
+    giving = given.filter(each => each.call.release_cause == cause)
+    copies = Set.of(giving.map(each => each.copy_index)).size
+    if copies > most {
+      chosen = first
+      most = copies
+    }
+  }
+
+  chosen
+}
+
 fn outcome(all: [Bill], number: Int) -> Outcome {
   given = all.filter(each => each.call.sequence == number)
   most = given.map(each => copies_with(all, each.call)).max()
@@ -33,7 +50,7 @@ fn outcome(all: [Bill], number: Int) -> Outcome {
 
   best = given.filter(each => copies_with(all, each.call) == most)
   if best.all(each => is_same(each.call, best[0].call)) {
-    :billed(best[0])
+    :billed(with_settled_cause(given, best))
   } else {
     :disputed(number)
   }

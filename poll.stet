@@ -7,7 +7,7 @@ pub data Vote<Answer> { question: Natural, answer: Answer }
 pub type Poll<Answer: Key + Plain> { tally: Map<Vote<Answer>, Int> }
   claim every _, votes in @tally { votes > 0 }
 
-pub spec fn Poll.votes_for(self, vote: Vote<Answer>) -> Int { @tally.get(vote) else 0 }
+pub fn Poll.votes_for(self, vote: Vote<Answer>) -> Int { @tally.get(vote) else 0 }
 
 // Whether this answer has more votes than any other to its question.
 pub spec fn Poll.is_won_by(self, vote: Vote<Answer>) -> Bool {

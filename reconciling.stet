@@ -17,9 +17,9 @@ pub type Outcome = billed(Bill) | disputed(Natural) | missing(Run)
 
 // What became of one call.
 pub type Fate =
-  // The first appearance of the winning version, by copy and then by byte.
+  // The winning version's first appearance, by copy and then by byte, with its best release cause.
   | billed
-  // A later appearance of the winning version.
+  // Any other appearance of the winning version.
   | repeat
   // Another version is in the most copies.
   | outvoted
@@ -135,6 +135,7 @@ fn settle(range: Run, reports: [Report]) -> Map<Natural, Verdict> {
   claim is_settled(range, reports, result)
 
   leads = leading_versions(range, reports)
+  causes = poll_causes(range, reports)
 
   var verdicts = Map<Natural, Verdict>()
   for copy_index, report in reports {
@@ -157,7 +158,12 @@ fn settle(range: Run, reports: [Report]) -> Map<Natural, Verdict> {
       }
 
       :call(call) = piece.content else continue
-      if verdicts.has(call.sequence) { continue }
+      if verdicts.get(call.sequence) is some(verdict) {
+        // A bill only moves to a later appearance for a better release cause.
+        :billed(earlier) = verdict else continue
+        if not has_better_cause(causes, call, earlier.call) { continue }
+      }
+
       lead = leads.get(call.sequence) else continue
       if lead.winner is none {
         verdicts[call.sequence] = :disputed
@@ -224,6 +230,38 @@ fn versions_in(range: Run, pieces: [Piece]) -> Set<Vote<Version>> {
   }
 
   ballot
+}
+
+// Asks each copy which readable causes it gives each number in the range, in any version.
+fn poll_causes(range: Run, reports: [Report]) -> Poll<u8> {
+  var causes = Poll<u8>.new()
+  for report in reports { causes.cast(causes_in(range, report.pieces)) }
+  causes
+}
+
+fn causes_in(range: Run, pieces: [Piece]) -> Set<Vote<u8>> {
+  var ballot = Set<Vote<u8>>()
+  for piece in pieces {
+    :call(call) = piece.content else continue
+    if range.has(call.sequence) and call.release_cause is :code(code) {
+      ballot.add(Vote { question: call.sequence, answer: code })
+    }
+  }
+
+  ballot
+}
+
+// A readable cause beats none. Of two, the one in more copies is better, or in a tie the lower.
+fn has_better_cause(causes: Poll<u8>, call: Call, rival: Call) -> Bool {
+  :code(code) = call.release_cause else return false
+  :code(rival_code) = rival.release_cause else return true
+
+  // Copies nearly always agree, and then there's no need to look up their votes.
+  if code == rival_code { return false }
+
+  votes = causes.votes_for(Vote { question: call.sequence, answer: code })
+  rival_votes = causes.votes_for(Vote { question: rival.sequence, answer: rival_code })
+  votes > rival_votes or (votes == rival_votes and code < rival_code)
 }
 
 fn list_fates(range: Run, reports: [Report], verdicts: Map<Natural, Verdict>) -> List<List<Fate?>> {
