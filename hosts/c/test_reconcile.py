@@ -8,9 +8,14 @@ from test_strays import C1, C2, C3, C9, H, T1_60, T2_120, T3_180
 
 LARGEST = 2**63 - 1
 X = C2[:-1] + b"\x0D"
+D1 = C1[:-2] + b"\x13\x0C"
 D2 = C2[:-2] + b"\x13\x0C"
 DAMAGED = H + C1 + X + C3 + T3_180
 RIVALS = [H + C1 + D2 + D2 + T2_120, H + C1 + C2 + T2_120]
+
+
+def caused(call, code):
+    return bytes([call[0], call[1] + 3]) + call[2:] + bytes([0x89, 1, code])
 
 
 class Reconcile(unittest.TestCase):
@@ -64,6 +69,57 @@ class Reconcile(unittest.TestCase):
         with_cause = b"\xE2\x26" + C1[2:] + b"\x89\x01\x10"
         self.check(1, 1, [with_cause + T1_60, C1 + T1_60[:-1] + b"\x3D"], ["billed", "repeat"], [
             "bill 1 from copy 1 at 0", "billed 1 calls, 60 s: there is no trailer"], 1)
+
+    def check_one_bill(self, copies, fates, place):
+        self.check(1, 1, copies, fates.split(),
+                   [f"bill 1 from {place}", "billed 1 calls, 60 s: the trailer agrees"], 0)
+
+    def test_the_cause_in_the_most_copies_is_billed(self):
+        call = "0..40 call 1: 5550100 to 1234 at 2027-01-06T09:30:15+01:00 for 60 s"
+        copies = [caused(C1, 17) + T1_60, caused(C1, 16), caused(C1, 16)]
+        self.assertEqual(reconcile(1, 1, copies), (0, [
+            "copy 1",
+            f"{call}, cause 17 [repeat]",
+            "40..48 trailer: 1 calls, 60 s",
+            "copy 2",
+            f"{call}, cause 16 [billed]",
+            "copy 3",
+            f"{call}, cause 16 [repeat]",
+            "bill 1 from copy 2 at 0",
+            "billed 1 calls, 60 s: the trailer agrees",
+        ]))
+
+    def test_one_readable_cause_is_enough(self):
+        self.check_one_bill([caused(C1, 0) + T1_60, C1, C1, caused(C1, 41)],
+                            "repeat repeat repeat billed", "copy 4 at 0")
+
+    def test_the_lowest_of_causes_that_tie(self):
+        copies = [caused(C1, 41) + T1_60, caused(C1, 16)]
+        self.check_one_bill(copies, "repeat billed", "copy 2 at 0")
+        self.check_one_bill(copies[::-1], "billed repeat", "copy 1 at 0")
+
+    def test_a_copy_counts_once_for_each_cause(self):
+        self.check_one_bill([caused(C1, 16) * 3 + caused(C1, 41) + T1_60, caused(C1, 41)],
+                            "repeat repeat repeat billed repeat", "copy 1 at 120")
+
+    def test_no_readable_cause(self):
+        self.check_one_bill([caused(C1, 0) + T1_60, C1, C1], "billed repeat repeat", "copy 1 at 0")
+
+    def test_an_outvoted_call_votes_on_the_cause_but_is_not_billed(self):
+        low, high, outvoted = caused(C1, 16) + T1_60, caused(C1, 41), caused(D1, 41)
+        self.check_one_bill([low, high, outvoted], "repeat billed outvoted", "copy 2 at 0")
+        self.check_one_bill([outvoted, low, high], "outvoted repeat billed", "copy 3 at 0")
+        self.check_one_bill([C1 + T1_60, C1, outvoted], "billed repeat outvoted", "copy 1 at 0")
+
+    def test_a_cause_never_settles_a_dispute(self):
+        self.check(1, 1, [caused(C1, 16) + T1_60, D1], ["disputed", "disputed"], [
+            "disputed 1", "billed 0 calls, 0 s: the trailer differs by +1 calls, +60 s"], 1)
+
+    def test_each_number_has_its_own_cause(self):
+        self.check(1, 2, [caused(C1, 16) + C2 + T2_120, C1 + caused(C2, 41)],
+                   ["billed", "repeat", "repeat", "billed"], [
+            "bill 1 from copy 1 at 0", "bill 2 from copy 2 at 37",
+            "billed 2 calls, 120 s: the trailer agrees"], 0)
 
     def test_the_widest_range_and_an_empty_copy(self):
         self.check(0, LARGEST, [b"", C2 + T1_60 + C3], ["billed"], [
