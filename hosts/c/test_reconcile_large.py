@@ -4,7 +4,7 @@ import unittest
 
 from test_large import call_fields, element, trailer
 from test_loader import reconcile
-from test_reconcile import LARGEST
+from test_reconcile import LARGEST, caused
 
 
 def call(sequence, seconds):
@@ -14,14 +14,16 @@ def call(sequence, seconds):
 class ReconcileLarge(unittest.TestCase):
     def test_three_shuffled_copies_of_a_million_calls(self):
         count, rng = 1_000_000, random.Random(3)
-        calls = [call(sequence, sequence % 3600) for sequence in range(count)]
+        calls = [caused(call(i, i % 3600), 2 + i % 126) for i in range(count)]
         seconds = sum(sequence % 3600 for sequence in range(count))
         copies = []
         for index in range(3):
-            # Each copy has a thousand wrong calls of its own.
+            # Each copy has a thousand wrong calls of its own, and a thousand wrong causes.
             records = list(calls)
             for sequence in range(index, count, 1000):
-                records[sequence] = call(sequence, 9999)
+                records[sequence] = caused(call(sequence, 9999), 1)
+            for sequence in range(500 + index, count, 1000):
+                records[sequence] = caused(call(sequence, sequence % 3600), 1)
             rng.shuffle(records)
             copies.append(b"".join(records) + trailer(count, seconds))
 
@@ -31,7 +33,7 @@ class ReconcileLarge(unittest.TestCase):
         self.assertEqual(sum(line.endswith("[outvoted]") for line in lines), 3000)
         for sequence, line in enumerate(lines[-count - 1:-1]):
             _, number, _, _, copy, _, at = line.split()
-            self.assertEqual((int(number), int(copy)), (sequence, 2 if sequence % 1000 == 0 else 1))
+            self.assertEqual((int(number), int(copy)), (sequence, 2 if sequence % 500 == 0 else 1))
             self.assertTrue(copies[int(copy) - 1].startswith(calls[sequence], int(at)), line)
 
     def test_many_versions_of_one_number(self):
