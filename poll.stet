@@ -82,5 +82,7 @@ pub fn Poll.leads(self) -> Map<Natural, Lead<Answer>> {
     }
   }
 
+  prove every vote, votes in @tally { @votes_for(vote) == votes }
+
   leads
 }

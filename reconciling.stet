@@ -60,9 +60,17 @@ export fn reconcile(first: Int, last: Int, copies: [[u8]]) -> Reconciliation fai
     is_rising(result.outcomes) and spans(result.outcomes, first, last)
   }
 
-  // **The version in the most copies** is billed, from one record. A tie is disputed.
+  // **The version in the most copies** is billed, from its first record with the best release
+  // cause. Versions that tie are disputed.
   claim if succeeds {
     every outcome in result.outcomes { is_fair_outcome(result.reports, outcome) }
+  }
+
+  // **No cause is lost.** A bill lacks a readable one only if every record of its version does.
+  claim if succeeds {
+    every outcome in result.outcomes {
+      if outcome is :billed(bill) { not loses_cause(result.reports, bill.call) }
+    }
   }
 
   // **Each call** has the one fate that the rules give it.
@@ -93,6 +101,8 @@ export fn reconcile(first: Int, last: Int, copies: [[u8]]) -> Reconciliation fai
   verdicts = settle(range, reports)
   fates = list_fates(range, reports, verdicts)
   outcomes = list_outcomes(range, verdicts)
+  proof outcomes_are_fair(range, reports, verdicts, outcomes)
+
   billed = add_up(outcomes)
   comparison: Comparison = match choose_trailer(range, reports) {
     some(stated) => compare_totals(stated, billed)
@@ -102,7 +112,8 @@ export fn reconcile(first: Int, last: Int, copies: [[u8]]) -> Reconciliation fai
   Reconciliation { reports, fates, outcomes, billed, comparison }
 }
 
-// **The order of the copies** changes no outcome, and not the comparison with the trailer.
+// **The order of the copies** changes no outcome, no bill's readable cause, and not the comparison
+// with the trailer.
 pub proof fn order_is_ignored(first: Int, last: Int, copies: [[u8]], reordered: [[u8]]) {
   require 0 <= first <= last, is_permutation(copies, reordered)
   claim if reconcile(first, last, copies) returns a
@@ -112,6 +123,8 @@ pub proof fn order_is_ignored(first: Int, last: Int, copies: [[u8]], reordered: 
 
   if reconcile(first, last, copies) returns a and reconcile(first, last, reordered) returns b {
     permutation_map(copies, reordered, salvage)
+    bills_appear(a.reports, a.outcomes)
+    bills_appear(b.reports, b.outcomes)
     results_match(first, last, a, b)
   }
 }
@@ -139,23 +152,18 @@ fn settle(range: Run, reports: [Report]) -> Map<Natural, Verdict> {
 
   var verdicts = Map<Natural, Verdict>()
   for copy_index, report in reports {
-    invariant fits(range, verdicts) and are_fair(reports, verdicts)
-
-    // If a number has no verdict yet, no call that decides it has been passed.
-    invariant every call: Call {
-      if decides(leads, call) and not verdicts.has(call.sequence) {
-        every i in 0..copy_index { not has_version(reports[i].pieces, call) }
-      }
+    invariant fits(range, verdicts) and are_candidates(reports, verdicts)
+    invariant every i in 0..copy_index {
+      every passed in reports[i].pieces { is_weighed(reports, leads, verdicts, passed) }
     }
 
     for at, piece in report.pieces {
-      invariant fits(range, verdicts) and are_fair(reports, verdicts)
-      invariant every call: Call {
-        if decides(leads, call) and not verdicts.has(call.sequence) {
-          (every i in 0..copy_index { not has_version(reports[i].pieces, call) })
-            and every j in 0..at { not holds_version(report.pieces[j], call) }
-        }
+      invariant fits(range, verdicts) and are_candidates(reports, verdicts)
+      invariant every i in 0..copy_index {
+        every passed in reports[i].pieces { is_weighed(reports, leads, verdicts, passed) }
       }
+
+      invariant every j in 0..at { is_weighed(reports, leads, verdicts, report.pieces[j]) }
 
       :call(call) = piece.content else continue
       if verdicts.get(call.sequence) is some(verdict) {
@@ -172,6 +180,10 @@ fn settle(range: Run, reports: [Report]) -> Map<Natural, Verdict> {
         verdicts[call.sequence] = :billed(bill)
       }
     }
+  }
+
+  prove every call: Call {
+    if decides(leads, call) and copies_with(reports, call) > 0 { verdicts.has(call.sequence) }
   }
 
   verdicts
@@ -234,12 +246,32 @@ fn versions_in(range: Run, pieces: [Piece]) -> Set<Vote<Version>> {
 
 // Asks each copy which readable causes it gives each number in the range, in any version.
 fn poll_causes(range: Run, reports: [Report]) -> Poll<u8> {
+  claim every vote: Vote<u8> {
+    if range.has(vote.question) {
+      result.votes_for(vote) == copies_giving(reports, vote.question, vote.answer)
+    }
+  }
+
   var causes = Poll<u8>.new()
-  for report in reports { causes.cast(causes_in(range, report.pieces)) }
+  for i, report in reports {
+    invariant every vote: Vote<u8> {
+      if range.has(vote.question) {
+        causes.votes_for(vote) == copies_giving(reports[..i], vote.question, vote.answer)
+      }
+    }
+
+    causes.cast(causes_in(range, report.pieces))
+  }
+
   causes
 }
 
 fn causes_in(range: Run, pieces: [Piece]) -> Set<Vote<u8>> {
+  claim every vote: Vote<u8> {
+    result.has(vote)
+      == (range.has(vote.question) and gives_cause(pieces, vote.question, vote.answer))
+  }
+
   var ballot = Set<Vote<u8>>()
   for piece in pieces {
     :call(call) = piece.content else continue

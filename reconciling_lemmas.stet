@@ -38,6 +38,30 @@ spec fn decides(leads: Map<Natural, Lead<Version>>, call: Call) -> Bool {
     and (lead.winner is none or lead.winner == version_of(call))
 }
 
+// Whether each verdict is fair, except that a bill's version may turn up with a better cause.
+spec fn are_candidates(reports: [Report], verdicts: Map<Natural, Verdict>) -> Bool {
+  every number, verdict in verdicts {
+    match verdict {
+      :billed(bill) => wins(reports, bill.call) and is_first_appearance(reports, bill)
+      :disputed => is_given(reports, number) and not has_winner(reports, number)
+    }
+  }
+}
+
+// Whether the verdicts allow for this piece. If it decides its number, that has a verdict, and
+// isn't billed with a worse cause.
+spec fn is_weighed(
+  reports: [Report],
+  leads: Map<Natural, Lead<Version>>,
+  verdicts: Map<Natural, Verdict>,
+  piece: Piece,
+) -> Bool {
+  :call(call) = piece.content else return true
+  if not decides(leads, call) { return true }
+  verdict = verdicts.get(call.sequence) else return false
+  not (verdict is :billed(bill) and outranks(reports, call, bill.call))
+}
+
 spec fn follows_from(range: Run, verdicts: Map<Natural, Verdict>, outcome: Outcome) -> Bool {
   match outcome {
     :billed(bill) => verdicts.get(bill.call.sequence) == :billed(bill)
@@ -45,6 +69,26 @@ spec fn follows_from(range: Run, verdicts: Map<Natural, Verdict>, outcome: Outco
     :missing(run) => range.has(run.first)
       and range.has(run.last)
       and every number, _ in verdicts { not run.has(number) }
+  }
+}
+
+proof fn best_cause_loses_none(reports: [Report], call: Call) {
+  claim if has_best_cause(reports, call) { not loses_cause(reports, call) }
+}
+
+proof fn outcomes_are_fair(
+  range: Run,
+  reports: [Report],
+  verdicts: Map<Natural, Verdict>,
+  outcomes: [Outcome],
+) {
+  require is_settled(range, reports, verdicts)
+  require every outcome in outcomes { follows_from(range, verdicts, outcome) }
+  claim every outcome in outcomes { is_fair_outcome(reports, outcome) }
+  claim every outcome in outcomes {
+    if outcome is :billed(bill) { not loses_cause(reports, bill.call) }
+  } by {
+    if outcome is :billed(bill) { best_cause_loses_none(reports, bill.call) }
   }
 }
 
@@ -88,11 +132,35 @@ proof fn fate_is_fair(
 
 // ---- The order of the copies ----
 
+spec fn appears(reports: [Report], call: Call) -> Bool {
+  any report in reports {
+    any piece in report.pieces { piece.content == :call(call) }
+  }
+}
+
+proof fn first_appearance_appears(reports: [Report], bill: Bill) {
+  require is_first_appearance(reports, bill)
+  claim appears(reports, bill.call)
+
+  prove any piece in reports[bill.copy_index].pieces { piece.content == :call(bill.call) }
+}
+
+proof fn bills_appear(reports: [Report], outcomes: [Outcome]) {
+  require every outcome in outcomes { is_fair_outcome(reports, outcome) }
+  claim every outcome in outcomes {
+    if outcome is :billed(bill) { appears(reports, bill.call) }
+  } by {
+    if outcome is :billed(bill) { first_appearance_appears(reports, bill) }
+  }
+}
+
 // All that the claims on `reconcile` say about its outcomes, apart from which appearance is billed.
 spec fn are_right(first: Int, last: Int, reports: [Report], outcomes: [Outcome]) -> Bool {
   is_rising(outcomes) and spans(outcomes, first, last) and every outcome in outcomes {
     last_number(outcome) <= last and match outcome {
       :billed(bill) => wins(reports, bill.call)
+        and has_best_cause(reports, bill.call)
+        and appears(reports, bill.call)
       :disputed(number) => is_given(reports, number) and not has_winner(reports, number)
       :missing(run) => every number in run.first..=run.last { not is_given(reports, number) }
     }

@@ -81,19 +81,84 @@ spec fn has_winner(reports: [Report], number: Int) -> Bool {
   any call: Call { call.sequence == number and wins(reports, call) }
 }
 
-// Whether the bill is one piece of its copy in every value, and no earlier piece has its version.
+// ---- Release causes ----
+
+spec fn readable_cause(call: Call) -> u8? {
+  if call.release_cause is :code(code) { code } else { none }
+}
+
+// A call of any version can give its number a cause.
+spec fn gives_cause(pieces: [Piece], number: Int, code: u8) -> Bool {
+  any piece in pieces {
+    piece.content is :call(call) and call.sequence == number and call.release_cause == :code(code)
+  }
+}
+
+spec fn copies_giving(reports: [Report], number: Int, code: u8) -> Int {
+  reports.count(report => gives_cause(report.pieces, number, code))
+}
+
+// Whether the call's cause is readable, and the rival's isn't, or is in fewer copies, or is higher
+// and in as many.
+spec fn outranks(reports: [Report], call: Call, rival: Call) -> Bool {
+  code = readable_cause(call) else return false
+  rival_code = readable_cause(rival) else return true
+  margin =
+    copies_giving(reports, call.sequence, code) - copies_giving(reports, rival.sequence, rival_code)
+  if margin == 0 { code < rival_code } else { margin > 0 }
+}
+
+spec fn holds_better_cause(reports: [Report], piece: Piece, call: Call) -> Bool {
+  piece.content is :call(held) and is_same_version(held, call) and outranks(reports, held, call)
+}
+
+// Whether no appearance of this call's version has a cause that outranks its own.
+spec fn has_best_cause(reports: [Report], call: Call) -> Bool {
+  every report in reports {
+    every piece in report.pieces { not holds_better_cause(reports, piece, call) }
+  }
+}
+
+spec fn loses_cause(reports: [Report], billed: Call) -> Bool {
+  billed.release_cause is not :code(_) and any report in reports {
+    any piece in report.pieces {
+      piece.content is :call(call)
+        and is_same_version(call, billed)
+        and call.release_cause is :code(_)
+    }
+  }
+}
+
+// Whether the calls are one version, and have the same readable cause or none.
+spec fn is_alike(a: Call, b: Call) -> Bool {
+  is_same_version(a, b) and readable_cause(a) == readable_cause(b)
+}
+
+spec fn holds_alike(piece: Piece, call: Call) -> Bool {
+  piece.content is :call(held) and is_alike(held, call)
+}
+
+spec fn has_alike(pieces: [Piece], call: Call) -> Bool {
+  any piece in pieces { holds_alike(piece, call) }
+}
+
+// ---- Outcomes and fates ----
+
+// Whether the bill is one piece of its copy in every value, and no earlier call is alike.
 spec fn is_first_appearance(reports: [Report], bill: Bill) -> Bool {
   report = reports.get(bill.copy_index) else return false
-  (every i in 0..bill.copy_index { not has_version(reports[i].pieces, bill.call) })
+  (every i in 0..bill.copy_index { not has_alike(reports[i].pieces, bill.call) })
     and any i, piece in report.pieces {
       piece == Piece { start: bill.start, end: bill.end, content: :call(bill.call) }
-        and every j in 0..i { not holds_version(report.pieces[j], bill.call) }
+        and every j in 0..i { not holds_alike(report.pieces[j], bill.call) }
     }
 }
 
 spec fn is_fair_outcome(reports: [Report], outcome: Outcome) -> Bool {
   match outcome {
-    :billed(bill) => wins(reports, bill.call) and is_first_appearance(reports, bill)
+    :billed(bill) => wins(reports, bill.call)
+      and has_best_cause(reports, bill.call)
+      and is_first_appearance(reports, bill)
     :disputed(number) => is_given(reports, number) and not has_winner(reports, number)
     :missing(run) => every number in run.first..=run.last { not is_given(reports, number) }
   }
@@ -113,9 +178,10 @@ spec fn is_fair_fate(
   if call.sequence < range.first or call.sequence > range.last { return fate == :out_of_range }
   if not has_winner(reports, call.sequence) { return fate == :disputed }
   if not wins(reports, call) { return fate == :outvoted }
+  if not has_best_cause(reports, call) { return fate == :repeat }
 
-  is_repeat = (any i in 0..copy_index { has_version(reports[i].pieces, call) })
-    or any j in 0..piece_index { holds_version(report.pieces[j], call) }
+  is_repeat = (any i in 0..copy_index { has_alike(reports[i].pieces, call) })
+    or any j in 0..piece_index { holds_alike(report.pieces[j], call) }
 
   if is_repeat { fate == :repeat } else { fate == :billed }
 }
@@ -162,13 +228,9 @@ spec fn is_compared_fairly(reconciled: Reconciliation, size: Int) -> Bool {
 
 // ---- The order of the copies ----
 
-// Another order may bill another appearance of the same version.
+// Another order may bill another appearance of the same version, with the same readable cause.
 spec fn is_same_outcome(a: Outcome, b: Outcome) -> Bool {
-  if a is :billed(one) and b is :billed(other) {
-    is_same_version(one.call, other.call)
-  } else {
-    a == b
-  }
+  if a is :billed(one) and b is :billed(other) { is_alike(one.call, other.call) } else { a == b }
 }
 
 spec fn are_same_outcomes(a: [Outcome], b: [Outcome]) -> Bool {
