@@ -253,15 +253,7 @@ fn poll_causes(range: Run, reports: [Report]) -> Poll<u8> {
   }
 
   var causes = Poll<u8>.new()
-  for i, report in reports {
-    invariant every vote: Vote<u8> {
-      if range.has(vote.question) {
-        causes.votes_for(vote) == copies_giving(reports[..i], vote.question, vote.answer)
-      }
-    }
-
-    causes.cast(causes_in(range, report.pieces))
-  }
+  for report in reports { causes.cast(causes_in(range, report.pieces)) }
 
   causes
 }

@@ -72,10 +72,6 @@ spec fn follows_from(range: Run, verdicts: Map<Natural, Verdict>, outcome: Outco
   }
 }
 
-proof fn best_cause_loses_none(reports: [Report], call: Call) {
-  claim if has_best_cause(reports, call) { not loses_cause(reports, call) }
-}
-
 proof fn outcomes_are_fair(
   range: Run,
   reports: [Report],
@@ -87,8 +83,6 @@ proof fn outcomes_are_fair(
   claim every outcome in outcomes { is_fair_outcome(reports, outcome) }
   claim every outcome in outcomes {
     if outcome is :billed(bill) { not loses_cause(reports, bill.call) }
-  } by {
-    if outcome is :billed(bill) { best_cause_loses_none(reports, bill.call) }
   }
 }
 
@@ -138,19 +132,10 @@ spec fn appears(reports: [Report], call: Call) -> Bool {
   }
 }
 
-proof fn first_appearance_appears(reports: [Report], bill: Bill) {
-  require is_first_appearance(reports, bill)
-  claim appears(reports, bill.call)
-
-  prove any piece in reports[bill.copy_index].pieces { piece.content == :call(bill.call) }
-}
-
 proof fn bills_appear(reports: [Report], outcomes: [Outcome]) {
   require every outcome in outcomes { is_fair_outcome(reports, outcome) }
   claim every outcome in outcomes {
     if outcome is :billed(bill) { appears(reports, bill.call) }
-  } by {
-    if outcome is :billed(bill) { first_appearance_appears(reports, bill) }
   }
 }
 
