@@ -162,14 +162,21 @@ Each copy is salvaged on its own, and only the calls that are returned take part
 - For each number in the range, the version that's in the most copies wins. A copy counts once for
   each version in it. If versions tie for the most, the number is *disputed* and isn't billed. A
   number that no copy gives is *missing*.
+- The copies also settle each bill's release cause. Every call with its number takes part, even an
+  outvoted one, but only readable causes, 1 to 127, count. A copy counts once for each cause that it
+  gives the number. The cause in the most copies is billed, and one copy is enough. If causes tie for
+  the most, the lowest is billed, which is only a guess. Causes never make a number disputed.
+- A bill is always one record of the winning version, so a cause that only outvoted calls have is
+  passed over for the next best. If the winning version has no readable cause, its first appearance
+  is billed as it reads. Each copy's report shows the causes as that copy has them.
 - The billed calls' totals are compared with one trailer. Of the returned trailers whose call count is
   the range's size, it's the one in the most copies. If they tie, or there's none, there is no
   trailer. A trailer never settles a dispute.
 
 | A call's fate | When |
 |-|-|
-| billed | It's the winning version's first appearance, by copy and then by byte |
-| repeat | It's a later appearance of the winning version |
+| billed | It's the winning version's first appearance, by copy and then by byte, with the settled cause if there is one |
+| repeat | It's any other appearance of the winning version |
 | outvoted | Another version won |
 | disputed | Its number is disputed |
 | out of range | Its number is outside the range |
@@ -203,15 +210,15 @@ bool merge(int64_t first, int64_t last, salvager_BytesSlice copies) {
 }
 ```
 Time and memory follow the size of the copies, and never that of the range. Three shuffled copies of a
-million calls, 135 MB in all, took 3 s in the library. With its printing, the loader took 7 s and
-800 MB.
+million calls with causes, 144 MB in all, took about 5 s to read and reconcile. With its printing, the
+loader took about 10 s and 820 MB.
 
 Counting copies has limits:
 - Damage that most copies share is believed. So is damage in the only copy that gives a number, and
   a stale call or a copy of another batch, if its numbers fall in the range.
 - A file that's passed twice counts twice, so it can outvote a good copy.
 - The trailer only checks the count and the seconds. It can agree when a billed call has a wrong
-  phone number or start time.
+  phone number, start time or release cause.
 - The library keeps no state. Reconciling again with one more copy lists the earlier bills again, and
   may change or dispute them, so the loader has to know what it has billed before.
 
@@ -243,14 +250,18 @@ For every range and list of copies:
 - Every number in the range is exactly one of billed, disputed or missing. None is billed twice, and
   none outside the range is listed. They come in rising order, and each run of missing numbers is whole.
 - A billed call is, in every value, one record of one copy. No other version of it is in as many
-  copies, and it's that version's first appearance.
+  copies.
+- Of the readable causes that its version has, a bill has the one that the most copies give its
+  number, or the lowest of those that tie. It's the version's first appearance with that cause. A bill
+  lacks a readable cause only if every appearance of its version does, and then it's the first of them.
 - A number is missing exactly when no copy gives it, and disputed exactly when its versions tie for
-  the most copies. Each call has the fate that the table above gives it.
+  the most copies, whatever their causes. Each call has the fate that the table above gives it.
 - The billed totals are those of the billed calls, and they're compared with the trailer that the rule
   above picks. It never agrees while a number is disputed or missing.
 - The order of the copies never changes which versions are billed, which numbers are disputed or
-  missing, or the comparison with the trailer. It can change which appearance is billed, and so its
-  release cause.
+  missing, or the comparison with the trailer. A call that's billed with a readable cause has that
+  cause in every order. The order can change which appearance is billed, and so whether a bill with no
+  readable cause shows it as absent or as unreadable.
 
 The proofs stop here:
 - They say what the bytes spell, and not what the switch meant. Damage that leaves a believable
@@ -270,7 +281,7 @@ The proofs stop here:
   were worked by hand, and with a plain model on drawn copies.
 - The C loader, the C examples above, and that dropping a report, a reconciliation or a text frees it.
 - That the search stays quick on 16 MB of near misses, and on 8 MB of strays.
-- That reconciling stays quick on three copies of a million calls, on 300,000 versions of one number,
-  on 5,000 copies and on the widest range.
+- That reconciling stays quick on three copies of a million calls with causes, on 300,000 versions of
+  one number, on 5,000 copies and on the widest range.
 
 The only check at run time is that `salvager_describe` stops if C passes it a malformed problem.
