@@ -223,8 +223,10 @@ Counting copies has limits:
   may change or dispute them, so the loader has to know what it has billed before.
 
 ## What's proved
-layout.stet states the layout above without any of the library's code, and the claims take "valid"
-and "believable" from there. For every input:
+The compiler proves these rules. It takes the layout and "believable" from layout.stet, and the rules
+for reconciling from reconciling_rules.stet. Neither file uses the code that it checks.
+
+When salvaging any input:
 - Every byte is in exactly one piece, and the pieces are in order.
 - Each header, call and trailer that's returned is believable, and each of its values is what its own
   field spells. That covers integers, phone numbers, times, durations and release causes.
@@ -233,7 +235,7 @@ and "believable" from there. For every input:
   around it, and no record after that trailer is. If no trailer ends the batch, every believable
   call is returned.
 - Up to the batch's end, each believable header or trailer is returned, or else begins a range with
-  its kind of stray as the reason, just as the rule above says. Nothing else is called a stray.
+  its kind of stray as the reason, as "Where a batch ends" says. Nothing else is called a stray.
 - A report has at most one header and one trailer, and its totals are compared only with that trailer.
 - A damaged range never begins with `00` or `FF`. It ends only at a believable record, or at the end
   of the input.
@@ -241,31 +243,37 @@ and "believable" from there. For every input:
   records that are returned, those bytes are one padding run.
 - The totals found are those of the calls returned. The trailer is said to agree exactly when both
   of its totals match, and otherwise the difference is exact. It can agree in a batch with damage.
-- `salvage` ends, and can't panic short of running out of memory. A phone number ends in a zero byte.
+- A phone number's digits are followed by a zero byte, so C can use them as a string.
+- It always finishes, and can't crash unless memory runs out.
 
-For every range and list of copies:
-- Reconciling is refused exactly when the first number is negative or above the last. It ends, and
-  can't panic short of running out of memory.
+When reconciling any range and copies:
+- The range is refused exactly when its first number is negative or above its last.
 - Each copy's report is the one that `salvage` gives for it.
-- Every number in the range is exactly one of billed, disputed or missing. None is billed twice, and
-  none outside the range is listed. They come in rising order, and each run of missing numbers is whole.
+- Every number in the range is exactly one of billed, disputed or missing. No number is billed twice
+  in one result, and none outside the range is listed.
+- The numbers come in rising order, and missing numbers that follow one another are listed as one run.
 - A billed call is, in every value, one record of one copy. No other version of it is in as many
   copies.
-- Of the readable causes that its version has, a bill has the one that the most copies give its
-  number, or the lowest of those that tie. It's the version's first appearance with that cause. A bill
-  lacks a readable cause only if every appearance of its version does, and then it's the first of them.
+- A bill's cause is picked from the readable ones that the winning version has. It's the one that the
+  most copies give that number, in any version, or the lowest in a tie.
+- The record that's billed is the winning version's first with that cause. If the version has no
+  readable cause, its first record is billed, even if an outvoted call has one.
 - A number is missing exactly when no copy gives it, and disputed exactly when its versions tie for
-  the most copies, whatever their causes. Each call has the fate that the table above gives it.
-- The billed totals are those of the billed calls, and they're compared with the trailer that the rule
-  above picks. It never agrees while a number is disputed or missing.
+  the most copies, whatever their causes. Each call has the fate that the table of fates gives it.
+- The billed totals are those of the billed calls. They're compared with the trailer that's in the most
+  copies, of those that count the whole range. If those tie, there is no trailer. It never agrees while
+  a number is disputed or missing.
 - The order of the copies never changes which versions are billed, which numbers are disputed or
   missing, or the comparison with the trailer. A call that's billed with a readable cause has that
   cause in every order. The order can change which appearance is billed, and so whether a bill with no
   readable cause shows it as absent or as unreadable.
+- It always finishes, and can't crash unless memory runs out.
 
 The proofs stop here:
 - They say what the bytes spell, and not what the switch meant. Damage that leaves a believable
   record is believed, even if it changed the duration, and so is a record that's inside another.
+- Lost bytes can join two calls into one believable record. The first can then get the second's
+  duration. Or, after a resend, the second can be billed under both numbers, and the trailer may agree.
 - They rely on the calendar in Stet's standard library.
 - They end at what `salvage` and `reconcile` return. They don't cover the C around them, or the time and
   memory that they take.
@@ -276,6 +284,7 @@ The proofs stop here:
 - That an undamaged batch gives back just what was written. The tests draw every value and every
   length's form from all that the layout allows. Plain tests show the exception, which is a record
   that spells another.
+- That an intact call is still believable when the call beside it is damaged.
 - The reason that's given for damage inside a batch, other than a stray, and every reason's wording.
 - That reconciling_rules.stet says what this page does. The library is compared with examples that
   were worked by hand, and with a plain model on drawn copies.
