@@ -44,3 +44,57 @@ Semicolons part the copies.
 7. **An old trailer can hold up a whole batch.** One just before the header does. So does T(0, 0), from
    an empty batch, just after the header, and then the totals "agree" at 0 calls. The loader exits with
    1, and the rest can be passed in again, but `load` returns true for the second.
+
+## 2027-01-07, at bc8fd8d: one small bug in the loader, and none in the library
+
+### Bug: the loader prints wrong start times where the machine's zone counts leap seconds
+- **Input:** README.md's "Try it", with its last line run as `TZ=right/UTC dist/loader dist/damaged.ber`.
+- **Right answer:** call 1 at `2027-01-06T09:30:15+01:00` and call 3 at `2027-01-06T03:32:00-05:00`, as
+  README.md shows. A record has its own time and zone, so the machine's zone should play no part.
+- **What it did:** it printed `09:29:48` and `03:31:33`, each 27 s early, with no warning. `--reconcile`
+  does the same, and a clean batch still exits with 0. With `TZ=right/Europe/Berlin`, a call at
+  `2027-01-01T00:00:10+01:00` was printed as `2026-12-31T23:59:43+01:00`.
+- **How far it goes:** few machines use the `right/` zones, and 599 ordinary zones all printed the same
+  times. The `unix_seconds` that the library returns is right in either kind.
+
+### What was tried
+All of it ran on a release build, and looks where the review above didn't.
+- 9 million faults in 2,400 drawn batches, judged by what was written and not by a model. At every
+  byte, header and trailer included, bytes were changed, lost, wiped, inserted, repeated or cut off, or
+  the transfer began again. No intact call was held up, and no trailer agreed with wrong durations.
+- The 7 million reasons for damage in those batches, against a new reader. All matched.
+- Every date from 0000 to 9999, time of day, zone and duration, and the invalid bytes around them.
+- Valgrind, the address and undefined-behavior sanitizers on the C, input that's read-only and touches
+  an unmapped page, and a failure at each allocation of a reconciliation. There was no error or leak.
+- Half a million calls that differ in each of ten ways, to strain hashing, and in six orders, to strain
+  sorting. Six more shapes of 28 to 50 MB for the search. Each took under 2 s.
+- Half a million damaged batches in one input, with each rest passed in again, in 0.6 s.
+- Slow pipes, links, a link loop, a folder, files at the edges of the read buffer, a closed standard
+  output, and the loader's own output as its input.
+
+### For the owner to decide
+These go on from the seven above, which still stand, and use the same names. H is a header.
+
+8. **One bad length can return thousands of an old batch's calls.** Write a batch of 100 calls over the
+   start of an old file of 5,000, and leave the file's tail. Undamaged, it gives the 100, and holds the
+   tail. Change the first call's length to `7B`, and the true trailer becomes a stray: 99 new calls and
+   4,899 old ones are returned. It exits with 1, but README.md's `load` example has billed them by
+   then. Reconciling with a resend of the lost call bills the right 100, but finds no trailer, as in
+   gap 3. Should calls after a stray trailer be marked?
+9. **Two real calls can share a number, with exit code 0.** In a batch of calls 1, 2 and 3, flip one bit
+   so that 3 reads as 2. Salvaging returns two different calls numbered 2, with no damage, and the
+   trailer agrees. README.md has the loader remove calls that it has billed before, and one that does so
+   by number loses a charge. Reconciling does notice. Should salvaging flag a repeated number?
+10. **Resends that are appended to a copy don't vote, with exit code 0.** Take H, C1, T with a wrong
+    calling number, and two good resends. As three files, they bill the right caller. As one file, they
+    bill the wrong one, and the resends only show as "comes after the trailer". Should the loader exit
+    with 1, or pass that rest in as another copy?
+11. **A cause that's wiped to zeros can read as none, with exit code 0.** Give C1/17 an indefinite
+    length, and zero its `89 01 11`. The call is returned with no cause, then come three bytes of
+    padding, and the trailer agrees. Pricing can't tell it from a call that never had one.
+12. **A few huge sequence numbers can never be billed.** An intact call numbered 971258331397, which is
+    `00 E2 23 82 01 05`, is returned as call 5, after five damaged bytes. Reconciling finds it missing
+    however often it's resent, and exits with 1. Do the switch's numbers ever reach twelve digits?
+13. **A report can reserve twice the memory that README.md gives.** It says up to 16 times the batch's
+    size, and about that much is touched. But 8 MB of stray trailers reserved 32 times, and
+    `salvager_try_salvage` stopped until its heap's `limit` was above that.
