@@ -1,4 +1,5 @@
 """Checks what README.md shows, and runs its C examples inside example_host.c."""
+import itertools
 import re
 import subprocess
 import tempfile
@@ -10,7 +11,7 @@ from test_loader import SAMPLE, load, read_hex, reconcile
 MENDED = SAMPLE.replace(b"\xE2\x7B", b"\xE2\x23")
 RESEND = read_hex("examples/resend.hex")
 
-# Gives `merge` the sample as one copy, and whatever follows it as another.
+# Gives `merge` its RANGE, and the input as the COPIES that it's cut into.
 CALL_MERGE = """
 #include <inttypes.h>
 #include <stdio.h>
@@ -20,8 +21,9 @@ void ask_again(int64_t first, int64_t last) {
 }
 
 bool load(const uint8_t *bytes, size_t size) {
-  salvager_Bytes copies[] = {{bytes, SAMPLE_SIZE}, {bytes + SAMPLE_SIZE, size - SAMPLE_SIZE}};
-  return merge(RANGE, (salvager_BytesSlice){copies, 2});
+  (void)size;
+  salvager_Bytes copies[] = {COPIES};
+  return merge(RANGE, (salvager_BytesSlice){copies, sizeof copies / sizeof *copies});
 }
 """
 
@@ -40,6 +42,14 @@ def run_example(source, batch):
                         "-o", program], check=True)
         done = subprocess.run([program], input=batch, stdout=subprocess.PIPE, check=True, timeout=60)
     return done.stdout.decode().splitlines()
+
+
+def merge(first, last, copies):
+    """Returns the lines that the example on reconciling prints for these copies."""
+    starts = itertools.accumulate(map(len, copies), initial=0)
+    spans = ", ".join(f"{{bytes + {start}, {len(copy)}}}" for start, copy in zip(starts, copies))
+    settings = f"#define RANGE {first}, {last}\n#define COPIES {spans}\n"
+    return run_example(settings + blocks("c")[1] + CALL_MERGE, b"".join(copies))
 
 
 class Readme(unittest.TestCase):
@@ -75,8 +85,7 @@ class Readme(unittest.TestCase):
 
 class ReadmeOnReconciling(unittest.TestCase):
     def merge(self, first, last, resend):
-        settings = f"#define RANGE {first}, {last}\n#define SAMPLE_SIZE {len(SAMPLE)}\n"
-        return run_example(settings + blocks("c")[1] + CALL_MERGE, SAMPLE + resend)
+        return merge(first, last, [SAMPLE, resend])
 
     def test_the_loader_prints_what_is_shown(self):
         self.assertEqual(reconcile(1, 3, [SAMPLE, RESEND]), (0, blocks("text")[2].splitlines()))
