@@ -201,9 +201,10 @@ bool merge(int64_t first, int64_t last, salvager_BytesSlice copies) {
   for (size_t i = 0; i < result.ok.outcomes.size; i++) {
     const salvager_Outcome *each = &result.ok.outcomes.data[i];
     if (each->kind == salvager_Outcome_billed && agrees) bill(&each->billed.call);
-    if (each->kind == salvager_Outcome_disputed) ask_again(each->disputed, each->disputed);
-    if (each->kind == salvager_Outcome_missing) ask_again(each->missing.first, each->missing.last);
   }
+
+  for (size_t i = 0; i < result.ok.requests.size; i++)
+    ask_again(result.ok.requests.data[i].first, result.ok.requests.data[i].last);
 
   salvager_drop_Reconciliation(&result.ok);
   return agrees;

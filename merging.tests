@@ -79,7 +79,7 @@ fn without_place(outcome: Outcome) -> Text {
   "{bill.call.sequence} for {bill.call.seconds} s{cause}"
 }
 
-test "the order of the copies changes nothing that's billed" (
+test "the order of the copies changes nothing that's billed or asked for" (
   a: Number,
   b: Number,
   sent: Copies,
@@ -91,6 +91,7 @@ test "the order of the copies changes nothing that's billed" (
   after = reconciled(min(a, b), max(a, b), copies)
   expect after.outcomes.map(without_place) == before.outcomes.map(without_place)
   expect after.comparison == before.comparison
+  expect after.requests == before.requests
 }
 
 test "two good copies of any call outvote one with any bit flipped" (

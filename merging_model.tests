@@ -79,6 +79,21 @@ fn comparison(size: Int, reports: [Report], billed: Totals) -> Comparison {
   :differs(Difference { calls: size - billed.calls, seconds: seconds - billed.seconds })
 }
 
+fn requests(first: Int, last: Int, all: [Bill], compared: Comparison) -> List<Run> {
+  if compared is :agrees { return [] }
+
+  var wanted = Set<Int>()
+  for number in first..=last {
+    if outcome(all, number) is not :billed(_) { wanted.add(number) }
+    if outcome(all, number) is :missing(_) and number > first { wanted.add(number - 1) }
+  }
+
+  if wanted.is_empty() { return [Run { first, last }] }
+  starts = wanted.keys().filter(number => not wanted.has(number - 1)).sorted()
+  ends = wanted.keys().filter(number => not wanted.has(number + 1)).sorted()
+  List.filled_by(starts.size, i => Run { first: starts[i], last: ends[i] })
+}
+
 pub fn reconciled(first: Int, last: Int, reports: [Report]) -> Reconciliation {
   all = appearances(reports)
   var outcomes = List<Outcome>(), billed = Totals { calls: 0, seconds: 0 }
@@ -99,11 +114,13 @@ pub fn reconciled(first: Int, last: Int, reports: [Report]) -> Reconciliation {
     reports.size,
     i => reports[i].pieces.map(piece => fate(first, last, all, i, piece)),
   )
+  compared = comparison(last - first + 1, reports, billed)
   Reconciliation {
     reports: copy reports,
     fates,
     outcomes,
     billed,
-    comparison: comparison(last - first + 1, reports, billed),
+    comparison: compared,
+    requests: requests(first, last, all, compared),
   }
 }

@@ -38,6 +38,8 @@ pub data Reconciliation {
   billed: Totals,
   // How those compare with the trailer in the most copies, of those that count the whole range.
   comparison: Comparison,
+  // The numbers to ask the switch for again, as rising runs.
+  requests: List<Run>,
 }
 
 // Reconciles the copies of the batch whose calls are numbered from `first` to `last`. Any bytes are
@@ -89,6 +91,21 @@ export fn reconcile(first: Int, last: Int, copies: [[u8]]) -> Reconciliation fai
     every outcome in result.outcomes { outcome is :billed(_) }
   }
 
+  // **No batch stalls.** Something is asked for exactly when the trailer doesn't agree.
+  claim if succeeds { result.requests.is_empty() == (result.comparison is :agrees) }
+
+  // **No charge is forgotten.** Each number that isn't billed is asked for.
+  claim if succeeds {
+    every outcome in result.outcomes {
+      every number in first_number(outcome)..=last_number(outcome) {
+        outcome is :billed(_) or is_requested(result.requests, number)
+      }
+    }
+  }
+
+  // **Requests** are for just the numbers in doubt, and none is asked for twice.
+  claim if succeeds { asks_fairly(result, first, last) }
+
   if first < 0 { fail :first_is_negative }
   if first > last { fail :first_is_above_last }
 
@@ -109,7 +126,8 @@ export fn reconcile(first: Int, last: Int, copies: [[u8]]) -> Reconciliation fai
     none => :no_trailer
   }
 
-  Reconciliation { reports, fates, outcomes, billed, comparison }
+  requests = list_requests(outcomes)
+  Reconciliation { reports, fates, outcomes, billed, comparison, requests }
 }
 
 // **The order of the copies** changes no outcome, no bill's readable cause, and not the comparison
@@ -377,6 +395,14 @@ fn add_up(outcomes: [Outcome]) -> Totals {
   }
 
   Totals { calls, seconds }
+}
+
+fn list_requests(outcomes: [Outcome]) -> List<Run> {
+  outcomes.filter_map(outcome => match outcome {
+    :billed(_) => none
+    :disputed(number) => Run { first: number, last: number }
+    :missing(run) => run
+  })
 }
 
 // Asks each copy how many seconds its trailer gives for as many calls as the range has. A partial

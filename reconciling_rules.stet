@@ -226,6 +226,41 @@ spec fn is_compared_fairly(reconciled: Reconciliation, size: Int) -> Bool {
   }
 }
 
+// ---- What to ask for again ----
+
+spec fn is_requested(requests: [Run], number: Int) -> Bool {
+  any run in requests { run.first <= number <= run.last }
+}
+
+// Whether the runs rise, and no two of them overlap or touch.
+spec fn are_apart(runs: [Run]) -> Bool {
+  every j in 0..runs.size {
+    every i in 0..j { runs[i].last + 1 < runs[j].first }
+  }
+}
+
+spec fn casts_doubt(outcome: Outcome, number: Int) -> Bool {
+  match outcome {
+    :billed(_) => false
+    :disputed(disputed) => number == disputed
+    :missing(run) => run.first - 1 <= number <= run.last
+  }
+}
+
+// If every number is billed, any of them could be why the trailer doesn't agree.
+spec fn is_in_doubt(outcomes: [Outcome], number: Int) -> Bool {
+  (any outcome in outcomes { casts_doubt(outcome, number) })
+    or every outcome in outcomes { outcome is :billed(_) }
+}
+
+spec fn asks_fairly(reconciled: Reconciliation, first: Int, last: Int) -> Bool {
+  Reconciliation { outcomes, comparison, requests, .. } = reconciled
+  are_apart(requests) and every number: Int {
+    is_requested(requests, number)
+      == (comparison is not :agrees and first <= number <= last and is_in_doubt(outcomes, number))
+  }
+}
+
 // ---- The order of the copies ----
 
 // Another order may bill another appearance of the same version, with the same readable cause.

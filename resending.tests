@@ -1,0 +1,76 @@
+// Damages a batch, answers each request as the switch would, and checks what's billed in the end
+// against what was written.
+
+import ./helpers { Form, call_bytes, header_bytes, hex, trailer_bytes }
+import ./records { Call }
+import ./salvager { Run, reconcile, salvage }
+
+// The numbers go from one byte to two, and from one first byte to the next.
+const ranges = [
+  Run { first: 1, last: 3 },
+  Run { first: 126, last: 128 },
+  Run { first: 511, last: 513 },
+]
+
+// Each call has its own caller. They're all as long, so the trailer can't tell one from another.
+fn written(run: Run, form: Form) -> List<u8> {
+  var bytes = header_bytes(form)
+  for number in run.first..=run.last {
+    bytes += call_bytes(number, 60, form).replace(hex("01 F0"), hex("01 F{number % 10}"))
+  }
+
+  count = run.last - run.first + 1
+  bytes + trailer_bytes(count, 60 * count, form)
+}
+
+fn calls_in(batch: [u8]) -> List<Call> {
+  salvage(batch).pieces.filter_map(piece => if piece.content is :call(call) { call } else { none })
+}
+
+// Bills as README.md's example does, once the trailer agrees. Three rounds are enough to fetch the
+// calls in doubt, to settle their disputes, and to fetch a trailer.
+fn billed_after_resends(range: Run, form: Form, damaged: [u8]) -> List<Call> {
+  var copies: List<List<u8>> = [damaged]
+  for _ in 0..=3 {
+    merged = reconcile(range.first, range.last, copies.map(bytes => bytes[..]))
+    if merged.comparison is :agrees {
+      return merged.outcomes.filter_map(each => if each is :billed(bill) {
+        bill.call
+      } else {
+        none
+      })
+    }
+
+    for run in merged.requests { copies.push(written(run, form)) }
+  }
+
+  []
+}
+
+test "whichever bytes are lost, each call is billed once, to its own caller" {
+  set_time_limit(120s)
+  (range, form) = (each(ranges), each(Form.shortest, Form.indefinite))
+  batch = written(range, form)
+  calls = calls_in(batch)
+  expect calls.size == 3
+  for end in 1..=batch.size {
+    for start in 0..end {
+      expect billed_after_resends(range, form, batch[..start] + batch[end..]) == calls
+    }
+  }
+}
+
+// A phone number or a start time can be changed unseen, so those aren't compared.
+test "whichever bit is flipped, each number is billed for its own duration" {
+  set_time_limit(120s)
+  (range, form) = (each(ranges), each(Form.all))
+  batch = written(range, form)
+  charges = calls_in(batch).map(call => (call.sequence, call.seconds))
+  expect charges.size == 3
+  for place in 0..8 * batch.size {
+    var damaged = copy batch
+    damaged[place / 8] ^= u8(1) << (place % 8)
+    billed = billed_after_resends(range, form, damaged)
+    expect billed.map(call => (call.sequence, call.seconds)) == charges
+  }
+}
