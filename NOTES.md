@@ -33,10 +33,12 @@ holds disputed and out-of-range calls on purpose, and has these rules of its own
 9. A billed call is, in every value, one record of one copy, and no other version of it is in as
    many copies.
 10. The order of the copies never changes which versions are billed, a bill's readable cause, which
-    numbers are disputed or missing, or the comparison with the trailer.
+    numbers are disputed or missing, the comparison with the trailer, or what's asked for again.
 11. Time and memory follow the size of the copies, and never that of the range.
 12. Release causes never change which numbers are billed, disputed or missing, the billed totals, or
     their comparison with the trailer.
+13. Something is asked for again exactly when the trailer doesn't agree. Every disputed or missing
+    number is asked for, and none twice or outside the range.
 
 ## Other rules
 - A damaged range may cover several records, and any padding after them. Its reason is the problem

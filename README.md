@@ -181,9 +181,17 @@ Each copy is salvaged on its own, and only the calls that are returned take part
 | disputed | Its number is disputed |
 | out of range | Its number is outside the range |
 
+The result also says what to ask the switch for again. These *requests* are rising runs of numbers, and
+runs that touch are joined.
+- If the trailer agrees, nothing is asked for.
+- Otherwise each disputed or missing number is, and so is the number just before each missing run, if
+  that's in the range. Lost bytes may have joined that call's number to a missing call's fields.
+- If the trailer doesn't agree and no number is disputed or missing, the whole range is asked for.
+
 In C, the result has each copy's report in `reports`, and `fates.data[copy].data[piece]` is the fate of
 each piece that's a call. `outcomes` covers the range in rising order. A bill has the call, its
-`copy_index`, which counts from 0, and the `start` and `end` of its bytes.
+`copy_index`, which counts from 0, and the `start` and `end` of its bytes. `requests` has the runs to
+ask for.
 
 ```c
 #include "salvager.h"
@@ -191,7 +199,7 @@ each piece that's a call. `outcomes` covers the range in rising order. A bill ha
 void bill(const salvager_Call *call);
 void ask_again(int64_t first, int64_t last);
 
-// Bills the batch once its trailer agrees, and until then asks for the calls that it lacks. Returns
+// Bills the batch once its trailer agrees, and until then asks for the calls in doubt. Returns
 // whether it was billed. A first number that's negative or above the last is refused.
 bool merge(int64_t first, int64_t last, salvager_BytesSlice copies) {
   salvager_ReconciliationOrRefusedRange result = salvager_reconcile(first, last, copies);
@@ -220,6 +228,9 @@ Counting copies has limits:
 - A file that's passed twice counts twice, so it can outvote a good copy.
 - The trailer only checks the count and the seconds. It can agree when a billed call has a wrong
   phone number, start time or release cause.
+- Damage can still go unseen in a call that isn't asked for. That includes a joined call, if the switch
+  didn't write its calls in rising order.
+- If resends never make the trailer agree, the requests never stop. The loader decides when to give up.
 - The library keeps no state. Reconciling again with one more copy lists the earlier bills again, and
   may change or dispute them, so the loader has to know what it has billed before.
 
@@ -274,7 +285,8 @@ The proofs stop here:
 - They say what the bytes spell, and not what the switch meant. Damage that leaves a believable
   record is believed, even if it changed the duration, and so is a record that's inside another.
 - Lost bytes can join two calls into one believable record. The first can then get the second's
-  duration. Or, after a resend, the second can be billed under both numbers, and the trailer may agree.
+  duration, or all of its fields. If the first isn't resent too, the second can be billed under both
+  numbers, and the trailer may agree.
 - They rely on the calendar in Stet's standard library.
 - They end at what `salvage` and `reconcile` return. They don't cover the C around them, or the time and
   memory that they take.
@@ -289,6 +301,9 @@ The proofs stop here:
 - The reason that's given for damage inside a batch, other than a stray, and every reason's wording.
 - That reconciling_rules.stet says what this page does. The library is compared with examples that
   were worked by hand, and with a plain model on drawn copies.
+- That answering the requests gets a batch billed. In batches of three calls, any one span of lost
+  bytes ends with each call billed as it was written, unless it's inside one call that still validates.
+  Any one flipped bit ends with each number billed for its own duration.
 - The C loader, the C examples above, and that dropping a report, a reconciliation or a text frees it.
 - That the search stays quick on 16 MB of near misses, and on 8 MB of strays.
 - That reconciling stays quick on three copies of a million calls with causes, on 300,000 versions of

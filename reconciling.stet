@@ -126,7 +126,7 @@ export fn reconcile(first: Int, last: Int, copies: [[u8]]) -> Reconciliation fai
     none => :no_trailer
   }
 
-  requests = list_requests(outcomes)
+  requests = list_requests(range, outcomes, comparison)
   Reconciliation { reports, fates, outcomes, billed, comparison, requests }
 }
 
@@ -397,12 +397,30 @@ fn add_up(outcomes: [Outcome]) -> Totals {
   Totals { calls, seconds }
 }
 
-fn list_requests(outcomes: [Outcome]) -> List<Run> {
-  outcomes.filter_map(outcome => match outcome {
+fn list_requests(range: Run, outcomes: [Outcome], comparison: Comparison) -> List<Run> {
+  if comparison is :agrees { return [] }
+
+  var requests = List<Run>()
+  for outcome in outcomes {
+    doubted = numbers_in_doubt(range, outcome) else continue
+    if requests.last() is some(latest) and doubted.first - 1 <= latest.last {
+      requests[requests.size - 1] = Run { first: latest.first, last: doubted.last }
+    } else {
+      requests.push(doubted)
+    }
+  }
+
+  // With every number billed, the bytes can't say which call is wrong.
+  if requests.is_empty() { [range] } else { requests }
+}
+
+fn numbers_in_doubt(range: Run, outcome: Outcome) -> Run? {
+  match outcome {
     :billed(_) => none
     :disputed(number) => Run { first: number, last: number }
-    :missing(run) => run
-  })
+    // Lost bytes may have joined the call before the run to the fields of one that's in it.
+    :missing(run) => Run { first: max(run.first - 1, range.first), last: run.last }
+  }
 }
 
 // Asks each copy how many seconds its trailer gives for as many calls as the range has. A partial

@@ -45,6 +45,10 @@ fn fates(reconciled: Reconciliation) -> Text {
   by_copy.join("; ")
 }
 
+fn requests(reconciled: Reconciliation) -> Text {
+  reconciled.requests.map(run => "{run.first} to {run.last}").join(", ")
+}
+
 fn billed_causes(reconciled: Reconciliation) -> List<records.ReleaseCause> {
   reconciled.outcomes.filter_map(outcome => {
     :billed(bill) = outcome else return none
@@ -310,4 +314,50 @@ test "a winning version with no readable cause doesn't borrow one" {
   reconciled = reconcile(1, 1, [call(1), call(1), caused(41, seconds: 90)])
   expect fates(reconciled) == "billed; repeat; outvoted"
   expect billed_causes(reconciled) == [:absent]
+}
+
+// ---- What to ask for again ----
+
+fn other_caller(sequence: Int) -> List<u8> { changed(call(sequence), "01 F0", "91 F9") }
+
+test "a call that lost bytes joined to the next is asked for until it's outvoted" {
+  written = concat([header_bytes(), call(1), other_caller(2), trailer_bytes(2, 120)])
+  (joined, resend) = (written[..14] + written[14 + 37..], call(1) + other_caller(2))
+  alone = reconcile(1, 2, [joined])
+  expect numbers(alone) == "bill 1 from 1 at 9, missing 2 to 2" and requests(alone) == "1 to 2"
+
+  tied = reconcile(1, 2, [joined, resend])
+  expect numbers(tied) == "disputed 1, bill 2 from 2 at 37" and requests(tied) == "1 to 1"
+
+  settled = reconcile(1, 2, [joined, resend, call(1)])
+  expect numbers(settled) == "bill 1 from 2 at 0, bill 2 from 2 at 37"
+  expect totals(settled) == "2 calls, 120 s: agrees" and requests(settled) == ""
+}
+
+test "requests rise, stay in the range, and are joined where they touch" {
+  (one, other) = ([2, 3, 4, 6, 7, 8, 9].flat_map(call), longer(6) + longer(9))
+  expect requests(reconcile(1, 9, [one, other])) == "1 to 1, 4 to 6, 9 to 9"
+  expect requests(reconcile(1, 9, [other, one])) == "1 to 1, 4 to 6, 9 to 9"
+  expect requests(reconcile(1, 5, [[2, 4, 5].flat_map(call)])) == "1 to 3"
+}
+
+test "a disputed number just before a missing one is asked for once" {
+  reconciled = reconcile(1, 3, [concat([call(1), call(2), longer(2), trailer_bytes(3, 210)])])
+  expect numbers(reconciled) == "bill 1 from 1 at 0, disputed 2, missing 3 to 3"
+  expect requests(reconciled) == "2 to 3"
+}
+
+test "the whole range is asked for if it's all billed and the trailer doesn't agree" {
+  (calls, trailer) = (call(1) + call(2), trailer_bytes(2, 120))
+  expect requests(reconcile(1, 2, [call(1) + longer(2) + trailer])) == "1 to 2"
+  expect requests(reconcile(1, 2, [calls])) == "1 to 2"
+  expect requests(reconcile(1, 2, [calls + trailer, trailer_bytes(2, 121)])) == "1 to 2"
+}
+
+test "requests reach both ends of the widest range" {
+  expect requests(reconcile(0, largest, [call(1) + call(2)])) == "0 to 0, 2 to {largest}"
+  expect requests(reconcile(0, largest, [call(0) + call(largest)])) == "0 to {largest - 1}"
+  expect requests(reconcile(0, largest, [])) == "0 to {largest}"
+  expect requests(reconcile(largest, largest, [call(largest), longer(largest)]))
+    == "{largest} to {largest}"
 }

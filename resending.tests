@@ -47,7 +47,18 @@ fn billed_after_resends(range: Run, form: Form, damaged: [u8]) -> List<Call> {
   []
 }
 
-test "whichever bytes are lost, each call is billed once, to its own caller" {
+// Without these bytes, 84 04 55 05 01 F1 is 84 01 F1, which is the calling number 1. An indefinite
+// length can't show that they're gone, and no number is missing.
+const unseen_loss = "04 55 05"
+
+test "damage goes unseen in a call that isn't asked for" {
+  damaged = written(Run { first: 1, last: 1 }, :indefinite).replace(hex(unseen_loss), "")
+  merged = reconcile(1, 1, [damaged])
+  expect merged.requests.is_empty()
+  expect merged.outcomes is [:billed(bill)] and bill.call.calling.size == 1
+}
+
+test "whichever other bytes are lost, each call is billed once, to its own caller" {
   set_time_limit(120s)
   (range, form) = (each(ranges), each(Form.shortest, Form.indefinite))
   batch = written(range, form)
@@ -55,7 +66,10 @@ test "whichever bytes are lost, each call is billed once, to its own caller" {
   expect calls.size == 3
   for end in 1..=batch.size {
     for start in 0..end {
-      expect billed_after_resends(range, form, batch[..start] + batch[end..]) == calls
+      damaged = batch[..start] + batch[end..]
+      is_unseen = form is :indefinite and batch[start..end] == hex(unseen_loss)
+      expect billed_after_resends(range, form, damaged)
+        == if is_unseen { calls_in(damaged) } else { calls }
     }
   }
 }

@@ -96,7 +96,7 @@ class ReadmeOnReconciling(unittest.TestCase):
 
     def test_the_example_asks_for_disputed_and_missing_calls(self):
         self.assertEqual(self.merge(1, 5, RESEND.replace(b"\x20\x5C", b"\x20\x6C")), [
-            "ask for 1 to 1", "ask for 4 to 5", "doesn't agree", "0 blocks left"])
+            "ask for 1 to 1", "ask for 3 to 5", "doesn't agree", "0 blocks left"])
 
     def test_a_refused_range_does_not_stop_the_caller(self):
         for first, last in [(-1, 3), (3, 2)]:
