@@ -151,9 +151,11 @@ bill 2 from copy 2 at 46
 bill 3 from copy 1 at 86
 billed 3 calls, 3765 s: the trailer agrees
 ```
-Numbers that aren't billed are listed among the others, as in `missing 2 to 2` or `disputed 2`. The
-loader exits with 0 if the trailer agrees, even where copies were damaged, and otherwise with 1. With
-no copy, an unreadable one, a refused range, or a number that isn't plain digits up to
+Numbers that aren't billed are listed among the others, as in `missing 2 to 2` or `disputed 2`. What to
+ask for again comes just before the last line, as in `ask for 1 to 2`.
+
+The loader exits with 0 if the trailer agrees, even where copies were damaged, and otherwise with 1.
+With no copy, an unreadable one, a refused range, or a number that isn't plain digits up to
 9223372036854775807, it prints only an error and exits with 2.
 
 Each copy is salvaged on its own, and only the calls that are returned take part. Headers play no part.

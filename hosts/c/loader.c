@@ -177,6 +177,11 @@ static void print_reconciliation(const salvager_Reconciliation *merged) {
   }
 
   for (size_t i = 0; i < merged->outcomes.size; i++) print_outcome(&merged->outcomes.data[i]);
+  for (size_t i = 0; i < merged->requests.size; i++) {
+    salvager_Run run = merged->requests.data[i];
+    printf("ask for %" PRId64 " to %" PRId64 "\n", run.first, run.last);
+  }
+
   print_totals("billed", merged->billed, merged->comparison);
 }
 

@@ -40,6 +40,7 @@ class Reconcile(unittest.TestCase):
             "bill 1 from copy 1 at 9",
             "missing 2 to 2",
             "bill 3 from copy 1 at 83",
+            "ask for 1 to 2",
             "billed 2 calls, 120 s: the trailer differs by +1 calls, +60 s",
         ]))
 
@@ -56,7 +57,7 @@ class Reconcile(unittest.TestCase):
 
     def test_a_dispute(self):
         self.check(1, 2, RIVALS, ["billed", "disputed", "disputed", "repeat", "disputed"], [
-            "bill 1 from copy 1 at 9", "disputed 2",
+            "bill 1 from copy 1 at 9", "disputed 2", "ask for 2 to 2",
             "billed 1 calls, 60 s: the trailer differs by +1 calls, +60 s"], 1)
 
     def test_a_third_copy_settles_it(self):
@@ -68,7 +69,8 @@ class Reconcile(unittest.TestCase):
     def test_a_release_cause_and_trailers_that_tie(self):
         with_cause = b"\xE2\x26" + C1[2:] + b"\x89\x01\x10"
         self.check(1, 1, [with_cause + T1_60, C1 + T1_60[:-1] + b"\x3D"], ["billed", "repeat"], [
-            "bill 1 from copy 1 at 0", "billed 1 calls, 60 s: there is no trailer"], 1)
+            "bill 1 from copy 1 at 0", "ask for 1 to 1",
+            "billed 1 calls, 60 s: there is no trailer"], 1)
 
     def check_one_bill(self, copies, fates, place):
         self.check(1, 1, copies, fates.split(),
@@ -113,7 +115,8 @@ class Reconcile(unittest.TestCase):
 
     def test_a_cause_never_settles_a_dispute(self):
         self.check(1, 1, [caused(C1, 16) + T1_60, D1], ["disputed", "disputed"], [
-            "disputed 1", "billed 0 calls, 0 s: the trailer differs by +1 calls, +60 s"], 1)
+            "disputed 1", "ask for 1 to 1",
+            "billed 0 calls, 0 s: the trailer differs by +1 calls, +60 s"], 1)
 
     def test_each_number_has_its_own_cause(self):
         self.check(1, 2, [caused(C1, 16) + C2 + T2_120, C1 + caused(C2, 41)],
@@ -124,11 +127,11 @@ class Reconcile(unittest.TestCase):
     def test_the_widest_range_and_an_empty_copy(self):
         self.check(0, LARGEST, [b"", C2 + T1_60 + C3], ["billed"], [
             "missing 0 to 1", "bill 2 from copy 2 at 0", f"missing 3 to {LARGEST}",
-            "billed 1 calls, 60 s: there is no trailer"], 1)
+            f"ask for 0 to {LARGEST}", "billed 1 calls, 60 s: there is no trailer"], 1)
 
     def test_leading_zeros_are_decimal(self):
         self.check("0" * 30 + "9", "010", [C9], ["billed"], [
-            "bill 9 from copy 1 at 0", "missing 10 to 10",
+            "bill 9 from copy 1 at 0", "missing 10 to 10", "ask for 9 to 10",
             "billed 1 calls, 60 s: there is no trailer"], 1)
 
     def test_bad_arguments_print_only_an_error(self):

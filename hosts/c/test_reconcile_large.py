@@ -44,7 +44,15 @@ class ReconcileLarge(unittest.TestCase):
     def test_numbers_spread_over_the_widest_range(self):
         _, lines = reconcile(0, LARGEST, [b"".join(call(i << 45, 1) for i in range(1 << 18))])
         self.assertEqual(sum(line.startswith("missing") for line in lines), 1 << 18)
-        self.assertEqual(lines[-2], f"missing {2**63 - 2**45 + 1} to {LARGEST}")
+        self.assertEqual(lines[-3:-1], [
+            f"missing {2**63 - 2**45 + 1} to {LARGEST}", f"ask for 0 to {LARGEST}"])
+
+    def test_many_separate_requests(self):
+        count = 100_000
+        _, lines = reconcile(0, 3 * count - 1,
+                             [b"".join(call(3 * i, 1) + call(3 * i + 1, 1) for i in range(count))])
+        self.assertTrue(
+            lines[-count - 1:-1] == [f"ask for {3 * i + 1} to {3 * i + 2}" for i in range(count)])
 
     def test_thousands_of_copies(self):
         copies = [call(1, 60) + call(1, 100 + i) + trailer(1, min(i, 60)) for i in range(5000)]

@@ -1,8 +1,9 @@
 """Checks what a caller in C is told to ask for again."""
 import unittest
 
+from test_loader import reconcile
 from test_readme import merge
-from test_reconcile import D2
+from test_reconcile import D2, LARGEST
 from test_strays import C1, C2, H, T2_120
 
 B1, B2 = (call.replace(b"\x01\xF0", b"\x91\xF9") for call in [C1, C2])
@@ -14,6 +15,56 @@ JOINED = WRITTEN[:14] + WRITTEN[14 + 37:]
 
 # Each bills both numbers, with a wrong duration, with no trailer, or with trailers that tie.
 UNCONFIRMED = [[C1 + D2 + T2_120], [C1 + C2], [C1 + C2 + T2_120, T2_121]]
+
+
+def numbered(call, numbers):
+    return b"".join(call[:4] + bytes([number]) + call[5:] for number in numbers)
+
+
+class Requests(unittest.TestCase):
+    def check(self, first, last, copies, last_lines, code):
+        found, lines = reconcile(first, last, copies)
+        self.assertEqual((found, lines[-len(last_lines):]), (code, last_lines))
+
+    def test_calls_that_lost_bytes_joined(self):
+        self.assertEqual(reconcile(1, 2, [JOINED]), (1, [
+            "copy 1",
+            "0..9 header: switch 7, batch 300",
+            "9..46 call 1: 5550199 to 1234 at 2027-01-06T09:30:15+01:00 for 60 s [billed]",
+            "46..54 trailer: 2 calls, 120 s",
+            "bill 1 from copy 1 at 9",
+            "missing 2 to 2",
+            "ask for 1 to 2",
+            "billed 1 calls, 60 s: the trailer differs by +1 calls, +60 s",
+        ]))
+
+    def test_the_joined_call_is_disputed_and_then_outvoted(self):
+        self.check(1, 2, [JOINED, C1 + B2], [
+            "disputed 1", "bill 2 from copy 2 at 37", "ask for 1 to 1",
+            "billed 1 calls, 60 s: the trailer differs by +1 calls, +60 s"], 1)
+        self.check(1, 2, [JOINED, C1 + B2, C1], [
+            "bill 1 from copy 2 at 0", "bill 2 from copy 2 at 37",
+            "billed 2 calls, 120 s: the trailer agrees"], 0)
+
+    def test_runs_that_touch_are_joined_in_either_order(self):
+        copies = [numbered(C2, [2, 3, 4, 6, 7, 8, 9]), numbered(D2, [6, 9])]
+        for order in [copies, copies[::-1]]:
+            self.check(1, 9, order, [
+                "disputed 9", "ask for 1 to 1", "ask for 4 to 6", "ask for 9 to 9",
+                "billed 5 calls, 300 s: there is no trailer"], 1)
+
+    def test_no_number_is_to_blame(self):
+        totals = ["150 s: the trailer differs by +0 calls, -30 s",
+                  "120 s: there is no trailer", "120 s: there is no trailer"]
+        for copies, total in zip(UNCONFIRMED, totals):
+            self.check(1, 2, copies, [
+                "bill 1 from copy 1 at 0", "bill 2 from copy 1 at 37", "ask for 1 to 2",
+                f"billed 2 calls, {total}"], 1)
+
+    def test_the_widest_range(self):
+        self.check(0, LARGEST, [C1 + C2], [
+            f"missing 3 to {LARGEST}", "ask for 0 to 0", f"ask for 2 to {LARGEST}",
+            "billed 2 calls, 120 s: there is no trailer"], 1)
 
 
 class Example(unittest.TestCase):
