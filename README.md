@@ -277,10 +277,13 @@ When reconciling any range and copies:
 - The billed totals are those of the billed calls. They're compared with the trailer that's in the most
   copies, of those that count the whole range. If those tie, there is no trailer. It never agrees while
   a number is disputed or missing.
+- Something is asked for exactly when the trailer doesn't agree. It's just the numbers that the rule for
+  requests gives, so every disputed or missing one, and none outside the range. The runs rise, and never
+  overlap or touch.
 - The order of the copies never changes which versions are billed, which numbers are disputed or
-  missing, or the comparison with the trailer. A call that's billed with a readable cause has that
-  cause in every order. The order can change which appearance is billed, and so whether a bill with no
-  readable cause shows it as absent or as unreadable.
+  missing, the comparison with the trailer, or what's asked for. A call that's billed with a readable
+  cause has that cause in every order. The order can change which appearance is billed, and so whether
+  a bill with no readable cause shows it as absent or as unreadable.
 - It always finishes, and can't crash unless memory runs out.
 
 The proofs stop here:

@@ -130,13 +130,15 @@ export fn reconcile(first: Int, last: Int, copies: [[u8]]) -> Reconciliation fai
   Reconciliation { reports, fates, outcomes, billed, comparison, requests }
 }
 
-// **The order of the copies** changes no outcome, no bill's readable cause, and not the comparison
-// with the trailer.
+// **The order of the copies** changes no outcome, no bill's readable cause, no request, and not the
+// comparison with the trailer.
 pub proof fn order_is_ignored(first: Int, last: Int, copies: [[u8]], reordered: [[u8]]) {
   require 0 <= first <= last, is_permutation(copies, reordered)
   claim if reconcile(first, last, copies) returns a
       and reconcile(first, last, reordered) returns b {
-    are_same_outcomes(a.outcomes, b.outcomes) and a.comparison == b.comparison
+    are_same_outcomes(a.outcomes, b.outcomes)
+      and a.comparison == b.comparison
+      and a.requests == b.requests
   }
 
   if reconcile(first, last, copies) returns a and reconcile(first, last, reordered) returns b {
@@ -144,6 +146,7 @@ pub proof fn order_is_ignored(first: Int, last: Int, copies: [[u8]], reordered: 
     bills_appear(a.reports, a.outcomes)
     bills_appear(b.reports, b.outcomes)
     results_match(first, last, a, b)
+    requests_match(first, last, a, b)
   }
 }
 
@@ -398,10 +401,32 @@ fn add_up(outcomes: [Outcome]) -> Totals {
 }
 
 fn list_requests(range: Run, outcomes: [Outcome], comparison: Comparison) -> List<Run> {
+  proved require is_rising(outcomes) and spans(outcomes, range.first, range.last)
+  proved require every outcome in outcomes {
+    range.first <= first_number(outcome) and last_number(outcome) <= range.last
+  }
+
+  claim result.is_empty() == (comparison is :agrees)
+  claim are_apart(result) and every number: Int {
+    is_requested(result, number)
+      == (comparison is not :agrees and range.has(number) and is_in_doubt(outcomes, number))
+  }
+
   if comparison is :agrees { return [] }
 
   var requests = List<Run>()
-  for outcome in outcomes {
+  for i, outcome in outcomes {
+    invariant are_apart(requests)
+    invariant every run in requests {
+      range.first <= run.first and i > 0 and run.last <= last_number(outcomes[i - 1])
+    }
+
+    invariant requests.is_empty() == every j in 0..i { outcomes[j] is :billed(_) }
+    invariant every number: Int {
+      is_requested(requests, number)
+        == (range.has(number) and any j in 0..i { casts_doubt(outcomes[j], number) })
+    }
+
     doubted = numbers_in_doubt(range, outcome) else continue
     if requests.last() is some(latest) and doubted.first - 1 <= latest.last {
       requests[requests.size - 1] = Run { first: latest.first, last: doubted.last }
@@ -415,6 +440,8 @@ fn list_requests(range: Run, outcomes: [Outcome], comparison: Comparison) -> Lis
 }
 
 fn numbers_in_doubt(range: Run, outcome: Outcome) -> Run? {
+  proved require range.first <= first_number(outcome)
+
   match outcome {
     :billed(_) => none
     :disputed(number) => Run { first: number, last: number }

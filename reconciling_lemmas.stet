@@ -209,3 +209,41 @@ proof fn results_match(first: Int, last: Int, a: Reconciliation, b: Reconciliati
     is_chosen(a.reports, last - first + 1, stated) == is_chosen(b.reports, last - first + 1, stated)
   }
 }
+
+spec fn has_same_numbers(a: [Run], b: [Run]) -> Bool {
+  every number: Int { is_requested(a, number) == is_requested(b, number) }
+}
+
+// Runs that are apart can list a set of numbers in only one way.
+proof fn runs_match_at(a: [Run], b: [Run], i: Int) {
+  require are_apart(a), are_apart(b), has_same_numbers(a, b), 0 <= i < a.size
+  decreases i
+  claim i < b.size and a[i] == b[i]
+
+  if i > 0 { runs_match_at(a, b, i - 1) }
+  prove is_requested(a, a[i].first) and is_requested(b, a[i].first)
+  prove i < b.size and b[i].first <= a[i].first
+  prove is_requested(b, b[i].first) and is_requested(a, b[i].first)
+  prove a[i].first == b[i].first
+  prove not is_requested(a, a[i].last + 1) and not is_requested(b, b[i].last + 1)
+  prove not is_requested(b, a[i].last + 1) and not is_requested(a, b[i].last + 1)
+}
+
+proof fn requests_match(first: Int, last: Int, a: Reconciliation, b: Reconciliation) {
+  require are_same_outcomes(a.outcomes, b.outcomes), a.comparison == b.comparison
+  require asks_fairly(a, first, last), asks_fairly(b, first, last)
+  claim a.requests == b.requests
+
+  prove every number: Int {
+    is_in_doubt(a.outcomes, number) == is_in_doubt(b.outcomes, number)
+  }
+
+  prove has_same_numbers(a.requests, b.requests)
+  prove every i in 0..a.requests.size {
+    i < b.requests.size and a.requests[i] == b.requests[i]
+  } by {
+    runs_match_at(a.requests, b.requests, i)
+  }
+
+  if b.requests.size > 0 { runs_match_at(b.requests, a.requests, b.requests.size - 1) }
+}
