@@ -10,6 +10,7 @@ from test_loader import SAMPLE, load, read_hex, reconcile
 
 MENDED = SAMPLE.replace(b"\xE2\x7B", b"\xE2\x23")
 RESEND = read_hex("examples/resend.hex")
+PROSE = " ".join(Path("README.md").read_text().split())
 
 # Gives `merge` its RANGE, and the input as the COPIES that it's cut into.
 CALL_MERGE = """
