@@ -1,7 +1,7 @@
 // Damages a batch, answers each request as the switch would, and checks what's billed in the end
 // against what was written.
 
-import ./helpers { Form, call_bytes, header_bytes, hex, trailer_bytes }
+import ./helpers { Form, call_bytes, header_bytes, hex, integer, trailer_bytes }
 import ./records { Call }
 import ./salvager { Run, reconcile, salvage }
 
@@ -87,4 +87,18 @@ test "whichever bit is flipped, each number is billed for its own duration" {
     billed = billed_after_resends(range, form, damaged)
     expect billed.map(call => (call.sequence, call.seconds)) == charges
   }
+}
+
+// README.md tells a loader to remove repeats by number and version, and to check numbers by
+// reconciling.
+test "whatever number a call is given, it's no repeat, and reconciling one copy notices" {
+  (range, form) = (Run { first: 1, last: 3 }, each(Form.all))
+  (right, wrong) = (each(1, 2, 3), each(0..128))
+  if wrong == right { return }
+
+  damaged = written(range, form).replace(integer(0x82, right, form), integer(0x82, wrong, form))
+  calls = calls_in(damaged)
+  expect salvage(damaged).comparison is :agrees
+  expect calls[right - 1].sequence == wrong and Set.of(calls).size == 3
+  expect reconcile(1, 3, [damaged]).requests.any(run => run.first <= right <= run.last)
 }
