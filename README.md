@@ -102,7 +102,11 @@ The switch never writes a record inside another. One that's spelled there, as in
 still believable: a call is returned, and a header or a trailer follows the rule below. If it begins
 in a call's required fields, as a huge sequence number can make it do, the outer call is held up.
 
-`salvage` returns a call twice if it appears twice. The loader removes those that it has billed before.
+`salvage` returns a call twice if it appears twice, so the loader removes repeats of calls that it has
+billed. A repeat has the same number *and* version, which means the same phone numbers, start time with
+its zone, and duration. Don't go by the number alone. Salvaging doesn't check numbers, so one flipped
+bit can give two real calls the same one, while the trailer agrees and the loader exits with 0.
+Reconciling does check them, even with one copy, and finds one number disputed and another missing.
 
 ## Where a batch ends
 - A header never ends a batch. The first believable header before the batch's end is the batch's
