@@ -40,6 +40,10 @@ holds disputed and out-of-range calls on purpose, and has these rules of its own
 13. Something is asked for again exactly when the trailer doesn't agree. Every disputed or missing
     number is asked for, and none twice or outside the range.
 
+The loader has one more, in both jobs:
+
+14. A start time that's printed depends on its record alone.
+
 ## Other rules
 - A damaged range may cover several records, and any padding after them. Its reason is the problem
   with the record at its first byte.

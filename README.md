@@ -55,6 +55,9 @@ bool load(const uint8_t *bytes, size_t size) {
 report on a batch of nothing but strays is up to 16 times its size. A million calls took 0.15 s on
 one core.
 
+A start time's `unix_seconds` never counts leap seconds. C's `gmtime` takes them off where the machine's
+zone does, as with `TZ=right/UTC`, so hosts/c/loader.c works out the date itself.
+
 ## The layout
 A batch is a header, calls and a trailer, one after another, with any runs of `00` or `FF` between
 them. Fields come in the order shown. A length may be short, long, or in a constructed element
@@ -314,6 +317,7 @@ The proofs stop here:
   bytes ends with each call billed as it was written, unless it's inside one call that still validates.
   Any one flipped bit ends with each number billed for its own duration.
 - The C loader, the C examples above, and that dropping a report, a reconciliation or a text frees it.
+- That the loader prints each start time as its record has it, whatever the machine's zone.
 - That the search stays quick on 16 MB of near misses, and on 8 MB of strays.
 - That reconciling stays quick on three copies of a million calls with causes, on 300,000 versions of
   one number, on 5,000 copies and on the widest range.

@@ -8,7 +8,6 @@
 #include <stdio.h>
 #include <stdlib.h>
 #include <string.h>
-#include <time.h>
 
 enum { exit_clean, exit_needs_attention, exit_trouble };
 
@@ -42,12 +41,30 @@ static uint8_t *read_file(const char *path, size_t *size) {
   return bytes;
 }
 
+// Counts the days from the start of the year 0000, which is a leap year, to the start of this one.
+static int days_before(int year) {
+  return 365 * year + (year + 3) / 4 - (year + 99) / 100 + (year + 399) / 400;
+}
+
+// This does without gmtime, which takes off leap seconds if the machine's zone counts them.
 static void print_time(salvager_LocalTime time) {
-  time_t on_the_clock = time.unix_seconds + 60 * time.utc_offset_minutes;
-  const struct tm *t = gmtime(&on_the_clock);
+  const int64_t day_seconds = 24 * 3600;
+  int64_t since_year_zero =
+      days_before(1970) * day_seconds + time.unix_seconds + 60 * time.utc_offset_minutes;
+  int days = since_year_zero / day_seconds, seconds = since_year_zero % day_seconds;
+
+  int year = days / 366;
+  while (days_before(year + 1) <= days) year++;
+  days -= days_before(year);
+
+  bool is_leap = days_before(year + 1) - days_before(year) == 366;
+  const int month_days[] = {31, 28 + is_leap, 31, 30, 31, 30, 31, 31, 30, 31, 30, 31};
+  int month = 0;
+  while (days >= month_days[month]) days -= month_days[month++];
+
   int offset = abs((int)time.utc_offset_minutes);
-  printf("%04d-%02d-%02dT%02d:%02d:%02d%c%02d:%02d", t->tm_year + 1900, t->tm_mon + 1, t->tm_mday,
-         t->tm_hour, t->tm_min, t->tm_sec, time.utc_offset_minutes < 0 ? '-' : '+', offset / 60,
+  printf("%04d-%02d-%02dT%02d:%02d:%02d%c%02d:%02d", year, month + 1, days + 1, seconds / 3600,
+         seconds / 60 % 60, seconds % 60, time.utc_offset_minutes < 0 ? '-' : '+', offset / 60,
          offset % 60);
 }
 
