@@ -49,7 +49,7 @@ int main(void) {
       .allocate = allocate, .allocate_zeros = allocate_zeros, .resize = resize, .release = release};
   salvager_use_allocator(&allocator);
 
-  static uint8_t batch[1 << 20];
+  static uint8_t batch[1 << 24];
   size_t size = fread(batch, 1, sizeof batch, stdin);
   assert(feof(stdin));
 

@@ -39,8 +39,8 @@ def run_example(source, batch):
         example, program = Path(folder, "example.c"), Path(folder, "example")
         example.write_text(source)
         subprocess.run(["cc", "-Wall", "-Wextra", "-Werror", "-iquote", "dist/c", example,
-                        "hosts/c/example_host.c", "dist/c/libsalvager.a", "-pthread",
-                        "-o", program], check=True)
+                        "hosts/c/example_host.c", "dist/c/salvager_try.c",
+                        "dist/c/libsalvager.a", "-pthread", "-o", program], check=True)
         done = subprocess.run([program], input=batch, stdout=subprocess.PIPE, check=True, timeout=60)
     return done.stdout.decode().splitlines()
 
