@@ -113,7 +113,11 @@ spec fn can_follow(batch: [u8], earlier: [Piece], piece: Piece) -> Bool {
 }
 
 spec fn has_room(piece: Piece) -> Bool {
-  piece.content is not :call(_) or piece.end - piece.start >= records.min_call_size
+  match piece.content {
+    :call(_) => piece.end - piece.start >= records.min_call_size
+    :header(_) | :trailer(_) => piece.end - piece.start >= 8
+    :padding | :damaged(_) => true
+  }
 }
 
 spec fn billed_seconds(piece: Piece) -> Int {

@@ -78,6 +78,9 @@ export fn salvage(batch: [u8]) -> Report {
   claim result.found.seconds == result.pieces.sum(billed_seconds)
   claim is_fair_comparison(result.comparison, result.pieces, result.found)
 
+  // **Memory.** The limit in README.md is worked out from this one.
+  claim result.pieces.size <= batch.size / 8 + 6
+
   (pieces, found) = split(batch)
   proof padding_is_one_run(batch, pieces)
   prove every at in 0..batch.size { keeps_call(batch, pieces, at) } by {
@@ -105,6 +108,7 @@ fn split(batch: [u8]) -> (List<Piece>, Totals) {
   claim result.0.count(piece => piece.content is :trailer(_)) <= 1
   claim result.1.calls == result.0.count(piece => piece.content is :call(_))
   claim result.1.seconds == result.0.sum(billed_seconds)
+  claim result.0.size <= batch.size / 8 + 6
 
   var pieces = List<Piece>(), at: Size = 0
   var stage = Stage.no_header_yet, found = Totals { calls: 0, seconds: 0 }
@@ -125,6 +129,9 @@ fn split(batch: [u8]) -> (List<Piece>, Totals) {
     invariant pieces.count(each => each.content is :trailer(_)) == Int(stage is :closed)
     invariant stage is :closed
       or pieces.count(each => each.content is :header(_)) == Int(stage is :has_header)
+
+    // Each piece is paid for with 8 bytes, apart from the gaps that the stage allows for.
+    invariant 8 * pieces.size + 7 * gap_pieces(batch, at, stage) <= at + 14 * free_gaps(stage)
 
     piece = next_piece(batch, at, stage, found)
     prove can_follow(batch, pieces, piece)

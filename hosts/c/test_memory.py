@@ -1,9 +1,10 @@
 """Salvages batches within the memory that README.md gives for their size."""
 import re
+import struct
 import unittest
 
 from test_readme import PROSE, run_example
-from test_strays import T5_100
+from test_strays import C1, T5_100
 
 TIMES, EXTRA = re.search(r"(\d+) times (?:its|the batch's) size(?:, plus ([\d,]+) bytes)?",
                          PROSE).groups("0")
@@ -36,6 +37,57 @@ bool load(const uint8_t *bytes, size_t size) {
 }
 """
 
+# The input is many batches, each after its size. A heap's limit leaves out a block that's being
+# moved, so this also counts all that the heap takes from its allocator.
+LIST_OVERRUNS = """
+#include "salvager.h"
+#include <stdio.h>
+#include <stdlib.h>
+#include <string.h>
+
+static size_t held, peak;
+
+static void *allocate(void *context, size_t size) {
+  (void)context;
+  max_align_t *block = malloc(sizeof *block + size);
+  memcpy(block, &size, sizeof size);
+  held += size;
+  if (held > peak) peak = held;
+  return block + 1;
+}
+
+static void release(void *context, void *contents) {
+  (void)context;
+  max_align_t *block = (max_align_t *)contents - 1;
+  size_t size;
+  memcpy(&size, block, sizeof size);
+  held -= size;
+  free(block);
+}
+
+bool load(const uint8_t *bytes, size_t total) {
+  size_t count = 0;
+  for (uint64_t at = 0, size; at < total; at += sizeof size + size, count++) {
+    memcpy(&size, bytes + at, sizeof size);
+    salvager_Bytes batch = {bytes + at + sizeof size, size};
+    salvager_Heap heap = {.allocate = allocate, .release = release, .limit = LIMIT(size)};
+    salvager_Report report;
+    peak = 0;
+    bool is_stopped = salvager_try_salvage(&heap, batch, &report) != salvager_RETURNED;
+    if (is_stopped || peak > LIMIT(size)) printf("too little for %zu bytes\\n", batch.size);
+    salvager_free_heap(&heap);
+  }
+
+  printf("tried %zu\\n", count);
+  return true;
+}
+"""
+
+SHORTEST_HEADER = bytes.fromhex("E1 06 80 01 07 81 01 05")
+T0_0 = bytes.fromhex("E3 06 8A 01 00 8B 01 00")
+# A byte of padding, and one of damage.
+GAP = b"\x00\x42"
+
 
 class Memory(unittest.TestCase):
     def test_a_million_stray_trailers(self):
@@ -45,3 +97,15 @@ class Memory(unittest.TestCase):
     def test_one_byte(self):
         self.assertEqual(run_example(LIMIT + COUNT_PIECES, b"\x42")[0],
                          "1 pieces, 0 stray trailers, open")
+
+    def test_the_most_pieces_for_their_size_just_as_the_list_grows(self):
+        batches = [b"", GAP[:1], GAP]
+        for count in [*range(70), *(2**power - less for power in [10, 14] for less in range(-1, 9))]:
+            batches += [
+                T5_100 * count,
+                SHORTEST_HEADER * count,
+                GAP + SHORTEST_HEADER + GAP + T5_100 * count + T0_0 + GAP,
+                (GAP + C1) * (count // 3) + GAP,
+            ]
+        framed = b"".join(struct.pack("=Q", len(batch)) + batch for batch in batches)
+        self.assertEqual(run_example(LIMIT + LIST_OVERRUNS, framed)[:-2], [f"tried {len(batches)}"])
