@@ -51,9 +51,13 @@ bool load(const uint8_t *bytes, size_t size) {
 }
 ```
 `salvager_describe` words a problem for a log. If memory runs out, `salvager_salvage` aborts, while
-`salvager_try_salvage` returns a status, as hosts/c/loader.c shows. A piece takes 128 bytes, so the
-report on a batch of nothing but strays is up to 16 times its size. A million calls took 0.15 s on
-one core.
+`salvager_try_salvage` returns a status, as hosts/c/loader.c shows. A million calls took 0.15 s on one
+core.
+
+Salvaging any batch takes at most **48 times the batch's size, plus 8,192 bytes**, so that's enough for
+the `limit` of a new heap. A piece takes 128 bytes, and there can be one for each 8 bytes of the batch,
+and 6 more. Their list doubles as it grows, and holds its old block while it moves. The heap keeps about
+3 KB for itself. This leaves out the batch's own bytes, and reconciling takes more.
 
 A start time's `unix_seconds` never counts leap seconds. C's `gmtime` takes them off where the machine's
 zone does, as with `TZ=right/UTC`, so hosts/c/loader.c works out the date itself.
@@ -264,6 +268,7 @@ When salvaging any input:
   records that are returned, those bytes are one padding run.
 - The totals found are those of the calls returned. The trailer is said to agree exactly when both
   of its totals match, and otherwise the difference is exact. It can agree in a batch with damage.
+- A report has at most one piece for each 8 bytes of the batch, and 6 more.
 - A phone number's digits are followed by a zero byte, so C can use them as a string.
 - It always finishes, and can't crash unless memory runs out.
 
@@ -318,6 +323,7 @@ The proofs stop here:
   Any one flipped bit ends with each number billed for its own duration.
 - The C loader, the C examples above, and that dropping a report, a reconciliation or a text frees it.
 - That the loader prints each start time as its record has it, whatever the machine's zone.
+- That salvaging stays within the memory given above, on batches with the most pieces for their size.
 - That the search stays quick on 16 MB of near misses, and on 8 MB of strays.
 - That reconciling stays quick on three copies of a million calls with causes, on 300,000 versions of
   one number, on 5,000 copies and on the widest range.

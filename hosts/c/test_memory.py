@@ -6,8 +6,7 @@ import unittest
 from test_readme import PROSE, run_example
 from test_strays import C1, T5_100
 
-TIMES, EXTRA = re.search(r"(\d+) times (?:its|the batch's) size(?:, plus ([\d,]+) bytes)?",
-                         PROSE).groups("0")
+TIMES, EXTRA = re.search(r"(\d+) times the batch's size, plus ([\d,]+) bytes", PROSE).groups()
 LIMIT = f"#define LIMIT(size) ({TIMES} * (size) + {EXTRA.replace(',', '')})\n"
 
 COUNT_PIECES = """
