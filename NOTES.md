@@ -1,22 +1,12 @@
 # Notes
 
-## Open questions
-**May a call be billed with a release cause that only an outvoted version has?** The ticket on causes
-has every call with the number vote, and bills the number's first appearance with the chosen cause.
-That appearance can be an outvoted version. Billing it would break rule 9, and could change the
-totals. Putting its cause on another record would break rule 9 too. So rule 9 is kept: outvoted calls
-vote, but are never billed. With C and D as two versions of a call, and semicolons between copies:
-- D/41; C/16; C/41 bills copy 3, the *winning version's* first appearance with cause 41.
-- If the winning version never has the chosen cause, the best of the causes that it does have is
-  billed, by the same count. So C/41; C; D/16 bills cause 41, and not 16.
-- If it has no readable cause, its first appearance is billed. So C; C; D/41 bills no cause.
-
 ## Rules that must always hold
 1. Every byte, a stray's too, belongs to exactly one record, header, trailer, padding run or damaged
    range.
 2. After damage, reading resumes only at a record whose required fields all validate.
 3. A missing duration is never filled in, even when the trailer implies it. A call is billed only
-   for the duration that is written in its own record.
+   for the duration that is written in its own record. That's the record that the bytes spell, even
+   if lost bytes joined two.
 4. Damage to one record never holds up an intact call elsewhere in the batch. Every believable call
    before the trailer that ends the batch is returned, whatever strays lie around it. If no trailer
    ends the batch, every believable call is returned. README.md says which trailer ends it.
