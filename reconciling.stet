@@ -416,7 +416,6 @@ fn list_requests(range: Run, outcomes: [Outcome], comparison: Comparison) -> Lis
 
   var requests = List<Run>()
   for i, outcome in outcomes {
-    invariant are_apart(requests)
     invariant every run in requests {
       range.first <= run.first and i > 0 and run.last <= last_number(outcomes[i - 1])
     }

@@ -221,12 +221,11 @@ proof fn runs_match_at(a: [Run], b: [Run], i: Int) {
   claim i < b.size and a[i] == b[i]
 
   if i > 0 { runs_match_at(a, b, i - 1) }
+
+  // Each list has the first number of the other's run, and neither has the one after its own.
   prove is_requested(a, a[i].first) and is_requested(b, a[i].first)
-  prove i < b.size and b[i].first <= a[i].first
   prove is_requested(b, b[i].first) and is_requested(a, b[i].first)
-  prove a[i].first == b[i].first
   prove not is_requested(a, a[i].last + 1) and not is_requested(b, b[i].last + 1)
-  prove not is_requested(b, a[i].last + 1) and not is_requested(a, b[i].last + 1)
 }
 
 proof fn requests_match(first: Int, last: Int, a: Reconciliation, b: Reconciliation) {
@@ -234,16 +233,7 @@ proof fn requests_match(first: Int, last: Int, a: Reconciliation, b: Reconciliat
   require asks_fairly(a, first, last), asks_fairly(b, first, last)
   claim a.requests == b.requests
 
-  prove every number: Int {
-    is_in_doubt(a.outcomes, number) == is_in_doubt(b.outcomes, number)
-  }
-
   prove has_same_numbers(a.requests, b.requests)
-  prove every i in 0..a.requests.size {
-    i < b.requests.size and a.requests[i] == b.requests[i]
-  } by {
-    runs_match_at(a.requests, b.requests, i)
-  }
 
   if b.requests.size > 0 { runs_match_at(b.requests, a.requests, b.requests.size - 1) }
 }
