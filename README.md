@@ -113,7 +113,8 @@ in a call's required fields, as a huge sequence number can make it do, the outer
 billed. A repeat has the same number *and* version, which means the same phone numbers, start time with
 its zone, and duration. Don't go by the number alone. Salvaging doesn't check numbers, so one flipped
 bit can give two real calls the same one, while the trailer agrees and the loader exits with 0.
-Reconciling does check them, even with one copy, and finds one number disputed and another missing.
+Reconciling does check them, even with one copy, and asks for both calls again. Use it for resends too,
+since a damaged call that was billed has another number or version than its good resend.
 
 ## Where a batch ends
 - A header never ends a batch. The first believable header before the batch's end is the batch's
