@@ -1,8 +1,9 @@
 # Notes
 
 ## Rules that must always hold
-1. Every byte, a stray's too, belongs to exactly one record, header, trailer, padding run or damaged
-   range.
+In salvaging, and so in the report on each copy that's reconciled:
+
+1. Every byte belongs to exactly one record, header, trailer, padding run or damaged range.
 2. After damage, reading resumes only at a record whose required fields all validate.
 3. A missing duration is never filled in, even when the trailer implies it. A call is billed only
    for the duration that is written in its own record. That's the record that the bytes spell, even
@@ -10,29 +11,26 @@
 4. Damage to one record never holds up an intact call elsewhere in the batch. Every believable call
    before the trailer that ends the batch is returned, whatever strays lie around it. If no trailer
    ends the batch, every believable call is returned. README.md says which trailer ends it.
-5. The totals are said to agree only if the calls returned add up to the trailer's count and seconds.
-6. No batch, however damaged, crashes or hangs the loader.
-7. A report has at most one header and one trailer, and its totals are compared only with that
-   trailer.
+5. A report has at most one header and one trailer. Its totals are compared only with that trailer,
+   and are said to agree only if the calls returned add up to its count and seconds.
+6. No batch, however damaged, crashes or hangs the program that calls the library.
 
-Those are about salvaging, and hold for the report on each copy that's reconciled. Reconciling then
-holds disputed and out-of-range calls on purpose, and has these rules of its own:
+In reconciling, which holds up disputed and out-of-range calls on purpose:
 
-8. Every number in the range is exactly one of billed, disputed or missing. None is billed twice,
+7. Every number in the range is exactly one of billed, disputed or missing. None is billed twice,
    and none outside the range is billed.
-9. A billed call is, in every value, one record of one copy, and no other version of it is in as
+8. A billed call is, in every value, one record of one copy, and no other version of it is in as
    many copies.
-10. The order of the copies never changes which versions are billed, a bill's readable cause, which
-    numbers are disputed or missing, the comparison with the trailer, or what's asked for again.
-11. Time and memory follow the size of the copies, and never that of the range.
-12. Release causes never change which numbers are billed, disputed or missing, the billed totals, or
-    their comparison with the trailer.
-13. Something is asked for again exactly when the trailer doesn't agree. Every disputed or missing
+9. Neither the order of the copies nor release causes change which numbers are billed, disputed or
+   missing, the billed totals, or their comparison with the trailer. Nor does the order change which
+   versions are billed, a bill's readable cause, or what's asked for again.
+10. Something is asked for again exactly when the trailer doesn't agree. Every disputed or missing
     number is asked for, and none twice or outside the range.
+11. Time and memory follow the size of the copies, and never that of the range.
 
-The loader has one more, in both jobs:
+In both jobs of the sample loader:
 
-14. A start time that's printed depends on its record alone.
+12. A start time that's printed depends on its record alone.
 
 ## Other rules
 - A damaged range may cover several records, and any padding after them. Its reason is the problem
@@ -46,6 +44,6 @@ The loader has one more, in both jobs:
 - In reconciling, one instant in two zones makes two versions. The zones +0000 and -0000 read the
   same, so they make one.
 - Two copies have the same trailer if both of its totals read the same.
-- The library reconciles an empty list of copies, and finds the whole range missing. Only the loader
-  refuses that.
-- The loader's FIRST and LAST may have leading zeros, and are still decimal.
+- The library reconciles an empty list of copies, and finds the whole range missing. Only the sample
+  loader refuses that.
+- The sample loader's FIRST and LAST may have leading zeros, and are still decimal.
