@@ -2,28 +2,10 @@
 import random
 import unittest
 
+from batches import FULL_SIZE, call, call_fields, element, header, trailer
 from test_loader import load
 
 MEGABYTE = 1 << 20
-
-
-def element(tag, contents):
-    return bytes([tag, len(contents)]) + contents
-
-
-def integer(tag, value):
-    return element(tag, value.to_bytes(value.bit_length() // 8 + 1, "big"))
-
-
-def call_fields(sequence, seconds):
-    parties = bytes.fromhex("84 06 44 77 00 09 10 32 85 06 44 02 97 64 90 85")
-    duration = f"{seconds // 3600:03}{seconds // 60 % 60:02}{seconds % 60:02}C"
-    timing = bytes.fromhex(f"87 0A 20 27 01 06 09 30 15 2B 00 00 88 04 {duration}")
-    return integer(0x82, sequence) + element(0xA3, parties) + element(0xA6, timing)
-
-
-def trailer(calls, seconds):
-    return element(0xE3, integer(0x8A, calls) + integer(0x8B, seconds))
 
 
 class Large(unittest.TestCase):
@@ -44,7 +26,7 @@ class Large(unittest.TestCase):
     def test_bad_lengths_among_half_a_million_calls(self):
         rng = random.Random(1)
         durations = [rng.randrange(360_000) for _ in range(500_000)]
-        records = [bytearray(element(0xE2, call_fields(*call))) for call in enumerate(durations)]
+        records = [bytearray(call(i, seconds, **FULL_SIZE)) for i, seconds in enumerate(durations)]
         lost = set(rng.sample(range(len(records)), 5000))
         for sequence in lost:
             records[sequence][1] ^= rng.randrange(1, 256)
@@ -56,7 +38,7 @@ class Large(unittest.TestCase):
         self.assertTrue(totals.endswith(f"by +5000 calls, +{sum(durations[i] for i in lost)} s"))
 
     def test_a_call_is_found_after_megabytes_of_near_misses(self):
-        fields = call_fields(1, 60)
+        fields = call_fields(1, **FULL_SIZE)
         units = {
             "noise": random.Random(2).randbytes(MEGABYTE),
             "tags": b"\xE2",
@@ -73,11 +55,10 @@ class Large(unittest.TestCase):
                 self.assertEqual(totals, "found 1 calls, 60 s: there is no trailer")
 
     def test_each_of_nested_calls_is_returned_once(self):
-        fields = call_fields(1, 60)
+        fields = call_fields(1, **FULL_SIZE)
         nest = element(0xE2, fields)
         for _ in range(4):
-            inside = fields + bytes([0x90, 0x81, len(nest)]) + nest
-            nest = bytes([0xE2, 0x81, len(inside)]) + inside
+            nest = element(0xE2, fields + element(0x90, nest, is_long=True), is_long=True)
 
         contents, totals = self.pieces_of(nest * 60_000)
         self.assertEqual([content.split()[0] for content in contents],
@@ -85,17 +66,17 @@ class Large(unittest.TestCase):
         self.assertEqual(totals, "found 300000 calls, 18000000 s: there is no trailer")
 
     def test_a_call_is_found_after_megabytes_of_strays(self):
-        header = element(0xE1, integer(0x80, 7) + integer(0x81, 300))
-        call, old = element(0xE2, call_fields(1, 60)), trailer(5, 100)
+        intact, old = call(1, **FULL_SIZE), trailer(5, 100)
         units = {
-            "headers": (header, ["a stray header"]),
+            "headers": (header(), ["a stray header"]),
             "trailers": (old, ["a stray trailer"]),
-            "both, among calls": (header + old + call, ["a stray header", "a stray trailer", "call"]),
+            "both, among calls":
+                (header() + old + intact, ["a stray header", "a stray trailer", "call"]),
             "trailers far apart": (old + b"\xE2\x80" * MEGABYTE, ["a stray trailer"]),
         }
         for name, (unit, pieces) in units.items():
             with self.subTest(name):
                 count = 8 * MEGABYTE // len(unit)
-                contents, _ = self.pieces_of(header + unit * count + call)
+                contents, _ = self.pieces_of(header() + unit * count + intact)
                 found = [content.removeprefix("damaged: ").split(" 1:")[0] for content in contents]
                 self.assertTrue(found[1:] == pieces * count + ["call"])

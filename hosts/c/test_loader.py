@@ -1,19 +1,13 @@
 """Runs the built C loader, whose path is in LOADER."""
 import os
-import re
 import subprocess
 import tempfile
 import unittest
 from pathlib import Path
 
+from batches import DAMAGED_EXAMPLE, MENDED_EXAMPLE
+
 LOADER = os.environ["LOADER"]
-
-
-def read_hex(path):
-    return bytes.fromhex(re.sub("#.*", "", Path(path).read_text()))
-
-
-SAMPLE = read_hex("examples/damaged.hex")
 
 
 def run(*arguments):
@@ -42,8 +36,8 @@ def reconcile(first, last, copies):
 
 
 class Loader(unittest.TestCase):
-    def test_the_sample(self):
-        self.assertEqual(load(SAMPLE), (1, [
+    def test_the_damaged_example(self):
+        self.assertEqual(load(DAMAGED_EXAMPLE), (1, [
             "0..9 header: switch 7, batch 300",
             "9..49 call 1: 5550100 to 1234 at 2027-01-06T09:30:15+01:00 for 125 s, cause 16",
             "49..86 damaged: the call record has a bad length or is cut short",
@@ -53,8 +47,8 @@ class Loader(unittest.TestCase):
             "found 2 calls, 3725 s: the trailer differs by +1 calls, +40 s",
         ]))
 
-    def test_the_sample_is_clean_once_its_length_is_mended(self):
-        code, lines = load(SAMPLE.replace(b"\xE2\x7B", b"\xE2\x23"))
+    def test_the_damaged_example_is_clean_once_its_length_is_mended(self):
+        code, lines = load(MENDED_EXAMPLE)
         self.assertEqual(code, 0)
         self.assertEqual(
             lines[2], "49..86 call 2: 5550101 to 1234 at 2027-01-06T09:31:00+01:00 for 40 s")

@@ -3,8 +3,8 @@ import re
 import struct
 import unittest
 
+from batches import call, header, trailer
 from test_readme import PROSE, run_example
-from test_strays import C1, T5_100
 
 TIMES, EXTRA = re.search(r"(\d+) times the batch's size, plus ([\d,]+) bytes", PROSE).groups()
 LIMIT = f"#define LIMIT(size) ({TIMES} * (size) + {EXTRA.replace(',', '')})\n"
@@ -82,15 +82,15 @@ bool load(const uint8_t *bytes, size_t total) {
 }
 """
 
-SHORTEST_HEADER = bytes.fromhex("E1 06 80 01 07 81 01 05")
-T0_0 = bytes.fromhex("E3 06 8A 01 00 8B 01 00")
+# Each has 8 bytes, which is the least that a record can have.
+SHORTEST_HEADER, OLD_TRAILER = header(batch=5), trailer(5, 100)
 # A byte of padding, and one of damage.
 GAP = b"\x00\x42"
 
 
 class Memory(unittest.TestCase):
     def test_a_million_stray_trailers(self):
-        self.assertEqual(run_example(LIMIT + COUNT_PIECES, T5_100 * 1_048_577)[0],
+        self.assertEqual(run_example(LIMIT + COUNT_PIECES, OLD_TRAILER * 1_048_577)[0],
                          "1048577 pieces, 1048576 stray trailers, closed")
 
     def test_one_byte(self):
@@ -101,10 +101,10 @@ class Memory(unittest.TestCase):
         batches = [b"", GAP[:1], GAP]
         for count in [*range(70), *(2**power - less for power in [10, 14] for less in range(-1, 9))]:
             batches += [
-                T5_100 * count,
+                OLD_TRAILER * count,
                 SHORTEST_HEADER * count,
-                GAP + SHORTEST_HEADER + GAP + T5_100 * count + T0_0 + GAP,
-                (GAP + C1) * (count // 3) + GAP,
+                GAP + SHORTEST_HEADER + GAP + OLD_TRAILER * count + trailer(0, 0) + GAP,
+                (GAP + call(1)) * (count // 3) + GAP,
             ]
         framed = b"".join(struct.pack("=Q", len(batch)) + batch for batch in batches)
         self.assertEqual(run_example(LIMIT + LIST_OVERRUNS, framed)[:-2], [f"tried {len(batches)}"])

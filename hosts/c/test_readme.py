@@ -6,10 +6,9 @@ import tempfile
 import unittest
 from pathlib import Path
 
-from test_loader import SAMPLE, load, read_hex, reconcile
+from batches import DAMAGED_EXAMPLE, MENDED_EXAMPLE, RESEND_EXAMPLE
+from test_loader import load, reconcile
 
-MENDED = SAMPLE.replace(b"\xE2\x7B", b"\xE2\x23")
-RESEND = read_hex("examples/resend.hex")
 PROSE = " ".join(Path("README.md").read_text().split())
 
 # Gives `merge` its RANGE, and the input as the COPIES that it's cut into.
@@ -57,48 +56,51 @@ class Readme(unittest.TestCase):
     example = blocks("c")[0]
 
     def test_the_loader_prints_what_is_shown(self):
-        self.assertEqual(load(SAMPLE)[1], blocks("text")[0].splitlines())
+        self.assertEqual(load(DAMAGED_EXAMPLE)[1], blocks("text")[0].splitlines())
 
     def test_the_example_bills_the_calls_and_holds_the_damage(self):
-        self.assertEqual(run_example(self.example, SAMPLE), [
+        held = DAMAGED_EXAMPLE[49:86].hex()
+        self.assertEqual(run_example(self.example, DAMAGED_EXAMPLE), [
             "bill 1 for 125 s",
-            f"hold {SAMPLE[49:86].hex()}: the call record has a bad length or is cut short",
+            f"hold {held}: the call record has a bad length or is cut short",
             "bill 3 for 3600 s",
             "doesn't agree",
             "0 blocks left",
         ])
 
     def test_the_example_agrees_with_a_clean_batch(self):
-        self.assertEqual(run_example(self.example, MENDED), [
+        self.assertEqual(run_example(self.example, MENDED_EXAMPLE), [
             "bill 1 for 125 s", "bill 2 for 40 s", "bill 3 for 3600 s", "agrees", "0 blocks left"])
 
     def test_the_example_accepts_an_empty_batch(self):
         self.assertEqual(run_example(self.example, b""), ["doesn't agree", "0 blocks left"])
 
     def test_a_report_that_grew_many_times_is_freed(self):
-        lines = run_example(self.example, SAMPLE[9:130] * 5000)
+        lines = run_example(self.example, DAMAGED_EXAMPLE[9:130] * 5000)
         self.assertEqual((len(lines), lines[-1]), (3 * 5000 + 2, "0 blocks left"))
 
     def test_it_is_the_drop_that_frees_the_report(self):
         leaky = self.example.replace("salvager_drop_Report(&report);", "")
-        self.assertEqual(run_example(leaky, SAMPLE)[-1], "1 blocks left")
+        self.assertEqual(run_example(leaky, DAMAGED_EXAMPLE)[-1], "1 blocks left")
 
 
 class ReadmeOnReconciling(unittest.TestCase):
     def merge(self, first, last, resend):
-        return merge(first, last, [SAMPLE, resend])
+        return merge(first, last, [DAMAGED_EXAMPLE, resend])
 
     def test_the_loader_prints_what_is_shown(self):
-        self.assertEqual(reconcile(1, 3, [SAMPLE, RESEND]), (0, blocks("text")[2].splitlines()))
+        self.assertEqual(reconcile(1, 3, [DAMAGED_EXAMPLE, RESEND_EXAMPLE]),
+                         (0, blocks("text")[2].splitlines()))
 
     def test_the_example_bills_a_batch_that_agrees(self):
-        self.assertEqual(self.merge(1, 3, RESEND), [
+        self.assertEqual(self.merge(1, 3, RESEND_EXAMPLE), [
             "bill 1 for 125 s", "bill 2 for 40 s", "bill 3 for 3600 s", "agrees", "0 blocks left"])
 
     def test_the_example_asks_for_disputed_and_missing_calls(self):
-        self.assertEqual(self.merge(1, 5, RESEND.replace(b"\x20\x5C", b"\x20\x6C")), [
+        self.assertEqual(self.merge(1, 5, RESEND_EXAMPLE.replace(b"\x20\x5C", b"\x20\x6C")), [
             "ask for 1 to 1", "ask for 3 to 5", "doesn't agree", "0 blocks left"])
 
     def test_a_refused_range_does_not_stop_the_caller(self):
         for first, last in [(-1, 3), (3, 2)]:
-            self.assertEqual(self.merge(first, last, RESEND), ["doesn't agree", "0 blocks left"])
+            self.assertEqual(self.merge(first, last, RESEND_EXAMPLE),
+                             ["doesn't agree", "0 blocks left"])

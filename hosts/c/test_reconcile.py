@@ -3,19 +3,16 @@ import re
 import tempfile
 import unittest
 
+from batches import LARGEST_NUMBER, call, header, trailer
 from test_loader import load, reconcile, run
-from test_strays import C1, C2, C3, C9, H, T1_60, T2_120, T3_180
 
-LARGEST = 2**63 - 1
-X = C2[:-1] + b"\x0D"
-D1 = C1[:-2] + b"\x13\x0C"
-D2 = C2[:-2] + b"\x13\x0C"
-DAMAGED = H + C1 + X + C3 + T3_180
-RIVALS = [H + C1 + D2 + D2 + T2_120, H + C1 + C2 + T2_120]
+# The sign that ends the duration is D, and not C.
+INVALID_CALL_2 = call(2)[:-1] + b"\x0D"
+DAMAGED = header() + call(1) + INVALID_CALL_2 + call(3) + trailer(3, 180)
 
-
-def caused(call, code):
-    return bytes([call[0], call[1] + 3]) + call[2:] + bytes([0x89, 1, code])
+# Two copies that disagree on how long call 2 was.
+RIVALS = [header() + call(1) + call(2, 90) * 2 + trailer(2, 120),
+          header() + call(1) + call(2) + trailer(2, 120)]
 
 
 class Reconcile(unittest.TestCase):
@@ -45,12 +42,12 @@ class Reconcile(unittest.TestCase):
         ]))
 
     def test_a_partial_resend_makes_the_trailer_agree_despite_damage(self):
-        self.check(1, 3, [DAMAGED, H + C2 + T1_60], ["billed"] * 3, [
+        self.check(1, 3, [DAMAGED, header() + call(2) + trailer(1, 60)], ["billed"] * 3, [
             "bill 1 from copy 1 at 9", "bill 2 from copy 2 at 9", "bill 3 from copy 1 at 83",
             "billed 3 calls, 180 s: the trailer agrees"], 0)
 
     def test_repeats_and_calls_out_of_range(self):
-        self.check(2, 3, [H + C1 + C3 + C2 + C3 + C9 + T2_120],
+        self.check(2, 3, [header() + b"".join(map(call, [1, 3, 2, 3, 9])) + trailer(2, 120)],
                    ["out of range", "billed", "billed", "repeat", "out of range"], [
             "bill 2 from copy 1 at 83", "bill 3 from copy 1 at 46",
             "billed 2 calls, 120 s: the trailer agrees"], 0)
@@ -60,15 +57,15 @@ class Reconcile(unittest.TestCase):
             "bill 1 from copy 1 at 9", "disputed 2", "ask for 2 to 2",
             "billed 1 calls, 60 s: the trailer differs by +1 calls, +60 s"], 1)
 
-    def test_a_third_copy_settles_it(self):
-        self.check(1, 2, RIVALS + [C2],
+    def test_a_third_copy_settles_a_dispute(self):
+        self.check(1, 2, RIVALS + [call(2)],
                    ["billed", "outvoted", "outvoted", "repeat", "billed", "repeat"], [
             "bill 1 from copy 1 at 9", "bill 2 from copy 2 at 46",
             "billed 2 calls, 120 s: the trailer agrees"], 0)
 
     def test_a_release_cause_and_trailers_that_tie(self):
-        with_cause = b"\xE2\x26" + C1[2:] + b"\x89\x01\x10"
-        self.check(1, 1, [with_cause + T1_60, C1 + T1_60[:-1] + b"\x3D"], ["billed", "repeat"], [
+        copies = [call(1, cause=16) + trailer(1, 60), call(1) + trailer(1, 61)]
+        self.check(1, 1, copies, ["billed", "repeat"], [
             "bill 1 from copy 1 at 0", "ask for 1 to 1",
             "billed 1 calls, 60 s: there is no trailer"], 1)
 
@@ -77,60 +74,64 @@ class Reconcile(unittest.TestCase):
                    [f"bill 1 from {place}", "billed 1 calls, 60 s: the trailer agrees"], 0)
 
     def test_the_cause_in_the_most_copies_is_billed(self):
-        call = "0..40 call 1: 5550100 to 1234 at 2027-01-06T09:30:15+01:00 for 60 s"
-        copies = [caused(C1, 17) + T1_60, caused(C1, 16), caused(C1, 16)]
+        line = "0..40 call 1: 5550100 to 1234 at 2027-01-06T09:30:15+01:00 for 60 s"
+        copies = [call(1, cause=17) + trailer(1, 60), call(1, cause=16), call(1, cause=16)]
         self.assertEqual(reconcile(1, 1, copies), (0, [
             "copy 1",
-            f"{call}, cause 17 [repeat]",
+            f"{line}, cause 17 [repeat]",
             "40..48 trailer: 1 calls, 60 s",
             "copy 2",
-            f"{call}, cause 16 [billed]",
+            f"{line}, cause 16 [billed]",
             "copy 3",
-            f"{call}, cause 16 [repeat]",
+            f"{line}, cause 16 [repeat]",
             "bill 1 from copy 2 at 0",
             "billed 1 calls, 60 s: the trailer agrees",
         ]))
 
     def test_one_readable_cause_is_enough(self):
-        self.check_one_bill([caused(C1, 0) + T1_60, C1, C1, caused(C1, 41)],
-                            "repeat repeat repeat billed", "copy 4 at 0")
+        copies = [call(1, cause=0) + trailer(1, 60), call(1), call(1), call(1, cause=41)]
+        self.check_one_bill(copies, "repeat repeat repeat billed", "copy 4 at 0")
 
     def test_the_lowest_of_causes_that_tie(self):
-        copies = [caused(C1, 41) + T1_60, caused(C1, 16)]
+        copies = [call(1, cause=41) + trailer(1, 60), call(1, cause=16)]
         self.check_one_bill(copies, "repeat billed", "copy 2 at 0")
         self.check_one_bill(copies[::-1], "billed repeat", "copy 1 at 0")
 
     def test_a_copy_counts_once_for_each_cause(self):
-        self.check_one_bill([caused(C1, 16) * 3 + caused(C1, 41) + T1_60, caused(C1, 41)],
-                            "repeat repeat repeat billed repeat", "copy 1 at 120")
+        copies = [call(1, cause=16) * 3 + call(1, cause=41) + trailer(1, 60), call(1, cause=41)]
+        self.check_one_bill(copies, "repeat repeat repeat billed repeat", "copy 1 at 120")
 
     def test_no_readable_cause(self):
-        self.check_one_bill([caused(C1, 0) + T1_60, C1, C1], "billed repeat repeat", "copy 1 at 0")
+        copies = [call(1, cause=0) + trailer(1, 60), call(1), call(1)]
+        self.check_one_bill(copies, "billed repeat repeat", "copy 1 at 0")
 
     def test_an_outvoted_call_votes_on_the_cause_but_is_not_billed(self):
-        low, high, outvoted = caused(C1, 16) + T1_60, caused(C1, 41), caused(D1, 41)
+        low, high = call(1, cause=16) + trailer(1, 60), call(1, cause=41)
+        outvoted = call(1, 90, cause=41)
         self.check_one_bill([low, high, outvoted], "repeat billed outvoted", "copy 2 at 0")
         self.check_one_bill([outvoted, low, high], "outvoted repeat billed", "copy 3 at 0")
-        self.check_one_bill([C1 + T1_60, C1, outvoted], "billed repeat outvoted", "copy 1 at 0")
+        self.check_one_bill([call(1) + trailer(1, 60), call(1), outvoted],
+                            "billed repeat outvoted", "copy 1 at 0")
 
     def test_a_cause_never_settles_a_dispute(self):
-        self.check(1, 1, [caused(C1, 16) + T1_60, D1], ["disputed", "disputed"], [
+        copies = [call(1, cause=16) + trailer(1, 60), call(1, 90)]
+        self.check(1, 1, copies, ["disputed", "disputed"], [
             "disputed 1", "ask for 1 to 1",
             "billed 0 calls, 0 s: the trailer differs by +1 calls, +60 s"], 1)
 
     def test_each_number_has_its_own_cause(self):
-        self.check(1, 2, [caused(C1, 16) + C2 + T2_120, C1 + caused(C2, 41)],
-                   ["billed", "repeat", "repeat", "billed"], [
+        copies = [call(1, cause=16) + call(2) + trailer(2, 120), call(1) + call(2, cause=41)]
+        self.check(1, 2, copies, ["billed", "repeat", "repeat", "billed"], [
             "bill 1 from copy 1 at 0", "bill 2 from copy 2 at 37",
             "billed 2 calls, 120 s: the trailer agrees"], 0)
 
     def test_the_widest_range_and_an_empty_copy(self):
-        self.check(0, LARGEST, [b"", C2 + T1_60 + C3], ["billed"], [
-            "missing 0 to 1", "bill 2 from copy 2 at 0", f"missing 3 to {LARGEST}",
-            f"ask for 0 to {LARGEST}", "billed 1 calls, 60 s: there is no trailer"], 1)
+        self.check(0, LARGEST_NUMBER, [b"", call(2) + trailer(1, 60) + call(3)], ["billed"], [
+            "missing 0 to 1", "bill 2 from copy 2 at 0", f"missing 3 to {LARGEST_NUMBER}",
+            f"ask for 0 to {LARGEST_NUMBER}", "billed 1 calls, 60 s: there is no trailer"], 1)
 
     def test_leading_zeros_are_decimal(self):
-        self.check("0" * 30 + "9", "010", [C9], ["billed"], [
+        self.check("0" * 30 + "9", "010", [call(9)], ["billed"], [
             "bill 9 from copy 1 at 0", "missing 10 to 10", "ask for 9 to 10",
             "billed 1 calls, 60 s: there is no trailer"], 1)
 
@@ -138,8 +139,9 @@ class Reconcile(unittest.TestCase):
         with tempfile.NamedTemporaryFile() as file:
             file.write(DAMAGED)
             file.flush()
-            ranges = [("3", "2"), ("-1", "3"), ("1", "3x"), ("1", str(LARGEST + 1)), ("", "3"),
-                      ("+1", "3"), (" 1", "3"), ("-0", "3"), ("1", "0x3"), ("1", str(2**64 + 3))]
+            ranges = [("3", "2"), ("-1", "3"), ("1", "3x"), ("1", str(LARGEST_NUMBER + 1)),
+                      ("", "3"), ("+1", "3"), (" 1", "3"), ("-0", "3"), ("1", "0x3"),
+                      ("1", str(2**64 + 3))]
             cases = [[*bounds, file.name] for bounds in ranges] + [
                 [], ["1"], ["1", "3"], ["1", "3", "examples"],
                 ["1", "3", file.name, "no-such-file"]]

@@ -1,29 +1,28 @@
 """Gives --reconcile large copies, and many. Quadratic work would time out on these."""
+import functools
 import random
 import unittest
 
-from test_large import call_fields, element, trailer
+import batches
+from batches import FULL_SIZE, LARGEST_NUMBER, trailer
 from test_loader import reconcile
-from test_reconcile import LARGEST, caused
 
-
-def call(sequence, seconds):
-    return element(0xE2, call_fields(sequence, seconds))
+call = functools.partial(batches.call, **FULL_SIZE)
 
 
 class ReconcileLarge(unittest.TestCase):
     def test_three_shuffled_copies_of_a_million_calls(self):
         count, rng = 1_000_000, random.Random(3)
-        calls = [caused(call(i, i % 3600), 2 + i % 126) for i in range(count)]
+        calls = [call(i, i % 3600, cause=2 + i % 126) for i in range(count)]
         seconds = sum(sequence % 3600 for sequence in range(count))
         copies = []
         for index in range(3):
             # Each copy has a thousand wrong calls of its own, and a thousand wrong causes.
             records = list(calls)
             for sequence in range(index, count, 1000):
-                records[sequence] = caused(call(sequence, 9999), 1)
+                records[sequence] = call(sequence, 9999, cause=1)
             for sequence in range(500 + index, count, 1000):
-                records[sequence] = caused(call(sequence, sequence % 3600), 1)
+                records[sequence] = call(sequence, sequence % 3600, cause=1)
             rng.shuffle(records)
             copies.append(b"".join(records) + trailer(count, seconds))
 
@@ -42,10 +41,11 @@ class ReconcileLarge(unittest.TestCase):
         self.assertEqual(lines[-1], "billed 1 calls, 123456 s: there is no trailer")
 
     def test_numbers_spread_over_the_widest_range(self):
-        _, lines = reconcile(0, LARGEST, [b"".join(call(i << 45, 1) for i in range(1 << 18))])
+        spread = b"".join(call(i << 45, 1) for i in range(1 << 18))
+        _, lines = reconcile(0, LARGEST_NUMBER, [spread])
         self.assertEqual(sum(line.startswith("missing") for line in lines), 1 << 18)
         self.assertEqual(lines[-3:-1], [
-            f"missing {2**63 - 2**45 + 1} to {LARGEST}", f"ask for 0 to {LARGEST}"])
+            f"missing {2**63 - 2**45 + 1} to {LARGEST_NUMBER}", f"ask for 0 to {LARGEST_NUMBER}"])
 
     def test_many_separate_requests(self):
         count = 100_000

@@ -1,13 +1,12 @@
 """Checks README.md's advice on removing repeats, where damage gives two calls one number."""
 import unittest
 
+from batches import call, header, trailer
 from test_loader import load, reconcile
 from test_readme import PROSE
-from test_reconcile import D2
-from test_strays import C1, C2, H
 
 # The last call was number 3, before one bit was flipped.
-MISNUMBERED = H + C1 + C2 + D2 + bytes.fromhex("E3 07 8A 01 03 8B 02 00 D2")
+MISNUMBERED = header() + call(1) + call(2) + call(2, 90) + trailer(3, 210)
 
 
 class Repeats(unittest.TestCase):

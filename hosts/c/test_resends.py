@@ -1,24 +1,22 @@
 """Checks what a caller in C is told to ask for again."""
 import unittest
 
+from batches import LARGEST_NUMBER, call, header, trailer
 from test_loader import reconcile
 from test_readme import merge
-from test_reconcile import D2, LARGEST
-from test_strays import C1, C2, H, T2_120
 
-B1, B2 = (call.replace(b"\x01\xF0", b"\x91\xF9") for call in [C1, C2])
-T2_121 = T2_120[:-1] + b"\x79"
+OTHER_CALLER = "5550199"
+BOTH_CALLS = call(1) + call(2, calling=OTHER_CALLER)
 
-# The lost bytes join call 1's number to call 2's fields.
-WRITTEN = H + C1 + B2 + T2_120
-JOINED = WRITTEN[:14] + WRITTEN[14 + 37:]
+# Losing a call's worth of bytes, after call 1's number, joins that number to call 2's fields.
+JOINED = header() + BOTH_CALLS[:5] + BOTH_CALLS[5 + len(call(1)):] + trailer(2, 120)
 
 # Each bills both numbers, with a wrong duration, with no trailer, or with trailers that tie.
-UNCONFIRMED = [[C1 + D2 + T2_120], [C1 + C2], [C1 + C2 + T2_120, T2_121]]
-
-
-def numbered(call, numbers):
-    return b"".join(call[:4] + bytes([number]) + call[5:] for number in numbers)
+UNCONFIRMED = [
+    [call(1) + call(2, 90) + trailer(2, 120)],
+    [call(1) + call(2)],
+    [call(1) + call(2) + trailer(2, 120), trailer(2, 121)],
+]
 
 
 class Requests(unittest.TestCase):
@@ -39,15 +37,15 @@ class Requests(unittest.TestCase):
         ]))
 
     def test_the_joined_call_is_disputed_and_then_outvoted(self):
-        self.check(1, 2, [JOINED, C1 + B2], [
+        self.check(1, 2, [JOINED, BOTH_CALLS], [
             "disputed 1", "bill 2 from copy 2 at 37", "ask for 1 to 1",
             "billed 1 calls, 60 s: the trailer differs by +1 calls, +60 s"], 1)
-        self.check(1, 2, [JOINED, C1 + B2, C1], [
+        self.check(1, 2, [JOINED, BOTH_CALLS, call(1)], [
             "bill 1 from copy 2 at 0", "bill 2 from copy 2 at 37",
             "billed 2 calls, 120 s: the trailer agrees"], 0)
 
     def test_runs_that_touch_are_joined_in_either_order(self):
-        copies = [numbered(C2, [2, 3, 4, 6, 7, 8, 9]), numbered(D2, [6, 9])]
+        copies = [b"".join(map(call, [2, 3, 4, 6, 7, 8, 9])), call(6, 90) + call(9, 90)]
         for order in [copies, copies[::-1]]:
             self.check(1, 9, order, [
                 "disputed 9", "ask for 1 to 1", "ask for 4 to 6", "ask for 9 to 9",
@@ -62,14 +60,14 @@ class Requests(unittest.TestCase):
                 f"billed 2 calls, {total}"], 1)
 
     def test_the_widest_range(self):
-        self.check(0, LARGEST, [C1 + C2], [
-            f"missing 3 to {LARGEST}", "ask for 0 to 0", f"ask for 2 to {LARGEST}",
+        self.check(0, LARGEST_NUMBER, [call(1) + call(2)], [
+            f"missing 3 to {LARGEST_NUMBER}", "ask for 0 to 0", f"ask for 2 to {LARGEST_NUMBER}",
             "billed 2 calls, 120 s: there is no trailer"], 1)
 
 
 class Example(unittest.TestCase):
     def test_it_asks_for_both_calls_that_lost_bytes_joined(self):
-        self.assertEqual(JOINED, H + B1 + T2_120)
+        self.assertEqual(JOINED, header() + call(1, calling=OTHER_CALLER) + trailer(2, 120))
         self.assertEqual(merge(1, 2, [JOINED]),
                          ["ask for 1 to 2", "doesn't agree", "0 blocks left"])
 

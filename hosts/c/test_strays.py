@@ -2,20 +2,12 @@
 import re
 import unittest
 
+from batches import call, header, trailer
 from test_loader import load
 from test_readme import run_example
 
-H = bytes.fromhex("E1 07 80 01 07 81 02 01 2C")
-H301 = bytes.fromhex("E1 07 80 01 07 81 02 01 2D")
-FROM_CALLED = "85 02 21 43 A6 12 87 0A 20 27 01 06 09 30 15 2B 01 00 88 04 00 00 10 0C"
-C1, C2, C3, C9 = (bytes.fromhex(f"E2 23 82 01 0{sequence} A3 0A 84 04 55 05 01 F0 {FROM_CALLED}")
-                  for sequence in [1, 2, 3, 9])
 # The calling number's length went from 07 to E1, so its digits spell a header.
-X = bytes.fromhex(f"E2 26 82 01 02 A3 0D 84 E1 06 80 01 07 81 01 05 {FROM_CALLED}")
-T1_60 = bytes.fromhex("E3 06 8A 01 01 8B 01 3C")
-T2_120 = bytes.fromhex("E3 06 8A 01 02 8B 01 78")
-T3_180 = bytes.fromhex("E3 07 8A 01 03 8B 02 00 B4")
-T5_100 = bytes.fromhex("E3 06 8A 01 05 8B 01 64")
+SPELLS_A_HEADER = call(2, calling="60081070181050").replace(b"\x84\x07", b"\x84\xE1")
 
 NAME_THE_REASONS = """
 #include "salvager.h"
@@ -41,22 +33,26 @@ bool load(const uint8_t *bytes, size_t size) {
 
 class Strays(unittest.TestCase):
     def test_where_the_loader_ends_a_batch(self):
-        # Each has where its pieces end, and then the totals.
+        # Each has a batch, where its pieces end, and the totals that are found.
+        old_trailer, next_header = trailer(5, 100), header(batch=301)
         cases = [
-            (H + C1 + X + C3 + T3_180, [9, 46, 54, 86, 123, 132],
-             "2 calls, 120 s: the trailer differs by +1 calls, +60 s"),
-            (H + H + C1 + C2 + T2_120, [9, 18, 55, 92, 100], "2 calls, 120 s: the trailer agrees"),
-            (C9 + H + C1 + C2 + T2_120, [37, 46, 83, 120, 128],
-             "3 calls, 180 s: the trailer differs by -1 calls, -60 s"),
-            (H + C1 + T5_100 + bytes(4) + C2 + T2_120, [9, 46, 58, 95, 103],
-             "2 calls, 120 s: the trailer agrees"),
-            (H + C1 + T5_100 + T2_120, [9, 46, 54, 62],
-             "1 calls, 60 s: the trailer differs by +1 calls, +60 s"),
-            (H + C1 + T1_60 + C9 + T5_100, [9, 46, 54, 99], "1 calls, 60 s: the trailer agrees"),
-            (H + C1 + T2_120 + bytes(4) + H301 + C3 + T1_60, [9, 46, 54, 58, 112],
-             "1 calls, 60 s: the trailer differs by +1 calls, +60 s"),
-            (H + C1 + H301 + C2 + T1_60, [9, 46, 55, 92, 100],
-             "2 calls, 120 s: the trailer differs by -1 calls, -60 s"),
+            (header() + call(1) + SPELLS_A_HEADER + call(3) + trailer(3, 180),
+             [9, 46, 54, 86, 123, 132], "2 calls, 120 s: the trailer differs by +1 calls, +60 s"),
+            (header() + header() + call(1) + call(2) + trailer(2, 120),
+             [9, 18, 55, 92, 100], "2 calls, 120 s: the trailer agrees"),
+            (call(9) + header() + call(1) + call(2) + trailer(2, 120),
+             [37, 46, 83, 120, 128], "3 calls, 180 s: the trailer differs by -1 calls, -60 s"),
+            (header() + call(1) + old_trailer + bytes(4) + call(2) + trailer(2, 120),
+             [9, 46, 58, 95, 103], "2 calls, 120 s: the trailer agrees"),
+            (header() + call(1) + old_trailer + trailer(2, 120),
+             [9, 46, 54, 62], "1 calls, 60 s: the trailer differs by +1 calls, +60 s"),
+            (header() + call(1) + trailer(1, 60) + call(9) + old_trailer,
+             [9, 46, 54, 99], "1 calls, 60 s: the trailer agrees"),
+            (header() + call(1) + trailer(2, 120) + bytes(4) + next_header + call(3)
+             + trailer(1, 60),
+             [9, 46, 54, 58, 112], "1 calls, 60 s: the trailer differs by +1 calls, +60 s"),
+            (header() + call(1) + next_header + call(2) + trailer(1, 60),
+             [9, 46, 55, 92, 100], "2 calls, 120 s: the trailer differs by -1 calls, -60 s"),
         ]
         for batch, ends, totals in cases:
             with self.subTest(ends):
@@ -65,5 +61,6 @@ class Strays(unittest.TestCase):
                 self.assertEqual((code, found, lines[-1]), (1, ends, f"found {totals}"))
 
     def test_each_kind_of_stray_has_its_own_constant(self):
-        lines = run_example(NAME_THE_REASONS, H + X + T5_100 + C1 + T1_60 + H301)
+        batch = header() + SPELLS_A_HEADER + trailer(5, 100) + call(1) + trailer(1, 60)
+        lines = run_example(NAME_THE_REASONS, batch + header(batch=301))
         self.assertEqual(lines[:-2], ["other", "header", "trailer", "other"])

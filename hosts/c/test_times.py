@@ -8,14 +8,8 @@ import tempfile
 import unittest
 from unittest import mock
 
+from batches import call
 from test_loader import load, reconcile
-from test_strays import C1
-
-
-def call_at(time):
-    """Returns call 1 with a start time such as 2027-01-06T09:30:15+01:00."""
-    packed = re.sub(r"\D", "", time[:19]) + time[19].encode().hex() + time[20:].replace(":", "")
-    return C1.replace(bytes.fromhex("20270106093015 2B 0100"), bytes.fromhex(packed))
 
 
 def days_of(year):
@@ -36,7 +30,7 @@ LEAP_ZONE = struct.pack(">4s16x6I iBB 4s ii", b"TZif", 0, 0, 1, 0, 1, 4, 0, 0, 0
 
 class Times(unittest.TestCase):
     def check(self, zone, times):
-        batch = b"".join(map(call_at, times))
+        batch = b"".join(call(1, start=time) for time in times)
         with self.subTest(zone), mock.patch.dict(os.environ, TZ=zone):
             for _, lines in [load(batch), reconcile(1, 1, [batch])]:
                 printed = re.findall(r" at (\S+) for ", "\n".join(lines))
