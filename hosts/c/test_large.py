@@ -1,9 +1,9 @@
-"""Gives the built loader large batches. A search that wasn't linear would time out on these."""
+"""Gives the sample loader large batches. A search that wasn't linear would time out on these."""
 import random
 import unittest
 
 from batches import FULL_SIZE, call, call_fields, element, header, trailer
-from test_loader import load
+from programs import salvage
 
 MEGABYTE = 1 << 20
 
@@ -11,7 +11,7 @@ MEGABYTE = 1 << 20
 class Large(unittest.TestCase):
     def pieces_of(self, batch):
         """Returns what each piece holds, once they're seen to cover the batch, and the totals."""
-        code, lines = load(batch)
+        code, lines = salvage(batch)
         self.assertEqual(code, 1)
         at, contents = 0, []
         for line in lines[:-1]:

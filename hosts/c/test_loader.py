@@ -1,43 +1,13 @@
-"""Runs the built C loader, whose path is in LOADER."""
-import os
-import subprocess
-import tempfile
+"""Salvages small batches with the sample loader."""
 import unittest
-from pathlib import Path
 
 from batches import DAMAGED_EXAMPLE, MENDED_EXAMPLE
-
-LOADER = os.environ["LOADER"]
-
-
-def run(*arguments):
-    return subprocess.run([LOADER, *arguments], capture_output=True, text=True, timeout=60)
-
-
-def load(batch):
-    """Returns the loader's exit code and the lines that it printed."""
-    with tempfile.NamedTemporaryFile() as file:
-        file.write(batch)
-        file.flush()
-        done = run(file.name)
-    assert done.stderr == "", done.stderr
-    return done.returncode, done.stdout.splitlines()
-
-
-def reconcile(first, last, copies):
-    """Returns the loader's exit code and the lines that it printed."""
-    with tempfile.TemporaryDirectory() as folder:
-        paths = [Path(folder, str(i)) for i in range(len(copies))]
-        for path, copy in zip(paths, copies):
-            path.write_bytes(copy)
-        done = run("--reconcile", str(first), str(last), *paths)
-    assert done.stderr == "", done.stderr
-    return done.returncode, done.stdout.splitlines()
+from programs import run_loader, salvage
 
 
 class Loader(unittest.TestCase):
     def test_the_damaged_example(self):
-        self.assertEqual(load(DAMAGED_EXAMPLE), (1, [
+        self.assertEqual(salvage(DAMAGED_EXAMPLE), (1, [
             "0..9 header: switch 7, batch 300",
             "9..49 call 1: 5550100 to 1234 at 2027-01-06T09:30:15+01:00 for 125 s, cause 16",
             "49..86 damaged: the call record has a bad length or is cut short",
@@ -48,17 +18,17 @@ class Loader(unittest.TestCase):
         ]))
 
     def test_the_damaged_example_is_clean_once_its_length_is_mended(self):
-        code, lines = load(MENDED_EXAMPLE)
+        code, lines = salvage(MENDED_EXAMPLE)
         self.assertEqual(code, 0)
         self.assertEqual(
             lines[2], "49..86 call 2: 5550101 to 1234 at 2027-01-06T09:31:00+01:00 for 40 s")
         self.assertEqual(lines[-1], "found 3 calls, 3765 s: the trailer agrees")
 
     def test_an_empty_file_needs_attention(self):
-        self.assertEqual(load(b""), (1, ["found 0 calls, 0 s: there is no trailer"]))
+        self.assertEqual(salvage(b""), (1, ["found 0 calls, 0 s: there is no trailer"]))
 
     def test_a_file_that_cannot_be_read(self):
         for arguments in [[], ["no-such-file"], ["examples"]]:
-            done = run(*arguments)
+            done = run_loader(*arguments)
             self.assertEqual((done.returncode, done.stdout), (2, ""))
             self.assertNotEqual(done.stderr, "")

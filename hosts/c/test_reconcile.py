@@ -1,10 +1,9 @@
-"""Runs the built loader with --reconcile."""
+"""Reconciles small copies with the sample loader."""
 import re
-import tempfile
 import unittest
 
 from batches import LARGEST_NUMBER, call, header, trailer
-from test_loader import load, reconcile, run
+from programs import reconcile, run_loader_on, salvage
 
 # The sign that ends the duration is D, and not C.
 INVALID_CALL_2 = call(2)[:-1] + b"\x0D"
@@ -22,7 +21,7 @@ class Reconcile(unittest.TestCase):
         for number, copy in enumerate(copies, 1):
             expected.append(f"copy {number}")
             expected += [f"{line} [{next(fates)}]" if re.match(r"\S+ call ", line) else line
-                         for line in load(copy)[1][:-1]]
+                         for line in salvage(copy)[1][:-1]]
         self.assertEqual(list(fates), [])
         self.assertEqual(reconcile(first, last, copies), (code, expected + last_lines))
 
@@ -136,17 +135,15 @@ class Reconcile(unittest.TestCase):
             "billed 1 calls, 60 s: there is no trailer"], 1)
 
     def test_bad_arguments_print_only_an_error(self):
-        with tempfile.NamedTemporaryFile() as file:
-            file.write(DAMAGED)
-            file.flush()
-            ranges = [("3", "2"), ("-1", "3"), ("1", "3x"), ("1", str(LARGEST_NUMBER + 1)),
-                      ("", "3"), ("+1", "3"), (" 1", "3"), ("-0", "3"), ("1", "0x3"),
-                      ("1", str(2**64 + 3))]
-            cases = [[*bounds, file.name] for bounds in ranges] + [
-                [], ["1"], ["1", "3"], ["1", "3", "examples"],
-                ["1", "3", file.name, "no-such-file"]]
-            for arguments in cases:
-                with self.subTest(arguments):
-                    done = run("--reconcile", *arguments)
-                    self.assertEqual((done.returncode, done.stdout), (2, ""))
-                    self.assertNotEqual(done.stderr, "")
+        ranges = [("3", "2"), ("-1", "3"), ("1", "3x"), ("1", str(LARGEST_NUMBER + 1)), ("", "3"),
+                  ("+1", "3"), (" 1", "3"), ("-0", "3"), ("1", "0x3"), ("1", str(2**64 + 3))]
+        with_no_copy = [[], ["1"], ["1", "3"]]
+        with_unreadable_copy = [["1", "3", "examples"],
+                                ["1", "3", "examples/damaged.hex", "no-such-file"]]
+        cases = [([DAMAGED], bounds) for bounds in ranges]
+        cases += [([], arguments) for arguments in with_no_copy + with_unreadable_copy]
+        for copies, arguments in cases:
+            with self.subTest(arguments):
+                done = run_loader_on(copies, "--reconcile", *arguments)
+                self.assertEqual((done.returncode, done.stdout), (2, ""))
+                self.assertNotEqual(done.stderr, "")

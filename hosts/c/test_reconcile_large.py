@@ -5,7 +5,7 @@ import unittest
 
 import batches
 from batches import FULL_SIZE, LARGEST_NUMBER, trailer
-from test_loader import reconcile
+from programs import reconcile
 
 call = functools.partial(batches.call, **FULL_SIZE)
 

@@ -2,8 +2,8 @@
 import unittest
 
 from batches import call, header, trailer
-from test_loader import load, reconcile
-from test_readme import PROSE
+from programs import reconcile, salvage
+from readme import PROSE
 
 # The last call was number 3, before one bit was flipped.
 MISNUMBERED = header() + call(1) + call(2) + call(2, 90) + trailer(3, 210)
@@ -12,7 +12,7 @@ MISNUMBERED = header() + call(1) + call(2) + call(2, 90) + trailer(3, 210)
 class Repeats(unittest.TestCase):
     def test_salvaging_returns_both_calls_so_a_number_cannot_mark_a_repeat(self):
         when = "5550100 to 1234 at 2027-01-06T09:30:15+01:00"
-        self.assertEqual(load(MISNUMBERED), (0, [
+        self.assertEqual(salvage(MISNUMBERED), (0, [
             "0..9 header: switch 7, batch 300",
             f"9..46 call 1: {when} for 60 s",
             f"46..83 call 2: {when} for 60 s",

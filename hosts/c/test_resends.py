@@ -2,8 +2,8 @@
 import unittest
 
 from batches import LARGEST_NUMBER, call, header, trailer
-from test_loader import reconcile
-from test_readme import merge
+from programs import reconcile
+from readme import run_reconciling_example
 
 OTHER_CALLER = "5550199"
 BOTH_CALLS = call(1) + call(2, calling=OTHER_CALLER)
@@ -65,14 +65,14 @@ class Requests(unittest.TestCase):
             "billed 2 calls, 120 s: there is no trailer"], 1)
 
 
-class Example(unittest.TestCase):
-    def test_it_asks_for_both_calls_that_lost_bytes_joined(self):
+class ReadmeOnRequests(unittest.TestCase):
+    def test_the_example_asks_for_both_calls_that_lost_bytes_joined(self):
         self.assertEqual(JOINED, header() + call(1, calling=OTHER_CALLER) + trailer(2, 120))
-        self.assertEqual(merge(1, 2, [JOINED]),
+        self.assertEqual(run_reconciling_example(1, 2, [JOINED]),
                          ["ask for 1 to 2", "doesn't agree", "0 blocks left"])
 
-    def test_it_asks_for_the_whole_batch_if_no_number_is_to_blame(self):
+    def test_the_example_asks_for_the_whole_batch_if_no_number_is_to_blame(self):
         for copies in UNCONFIRMED:
             with self.subTest(copies):
-                self.assertEqual(merge(1, 2, copies),
+                self.assertEqual(run_reconciling_example(1, 2, copies),
                                  ["ask for 1 to 2", "doesn't agree", "0 blocks left"])

@@ -3,32 +3,10 @@ import re
 import unittest
 
 from batches import call, header, trailer
-from test_loader import load
-from test_readme import run_example
+from programs import run_c, salvage
 
 # The calling number's length went from 07 to E1, so its digits spell a header.
 SPELLS_A_HEADER = call(2, calling="60081070181050").replace(b"\x84\x07", b"\x84\xE1")
-
-NAME_THE_REASONS = """
-#include "salvager.h"
-#include <stdio.h>
-
-bool load(const uint8_t *bytes, size_t size) {
-  salvager_Report report = salvager_salvage((salvager_Bytes){bytes, size});
-  for (size_t i = 0; i < report.pieces.size; i++) {
-    const salvager_Content *content = &report.pieces.data[i].content;
-    if (content->kind != salvager_Content_damaged) continue;
-    switch (content->damaged.kind) {
-    case salvager_Problem_stray_header: puts("header"); break;
-    case salvager_Problem_stray_trailer: puts("trailer"); break;
-    default: puts("other");
-    }
-  }
-
-  salvager_drop_Report(&report);
-  return true;
-}
-"""
 
 
 class Strays(unittest.TestCase):
@@ -56,11 +34,11 @@ class Strays(unittest.TestCase):
         ]
         for batch, ends, totals in cases:
             with self.subTest(ends):
-                code, lines = load(batch)
+                code, lines = salvage(batch)
                 found = [int(re.match(r"\d+\.\.(\d+)", line)[1]) for line in lines[:-1]]
                 self.assertEqual((code, found, lines[-1]), (1, ends, f"found {totals}"))
 
     def test_each_kind_of_stray_has_its_own_constant(self):
         batch = header() + SPELLS_A_HEADER + trailer(5, 100) + call(1) + trailer(1, 60)
-        lines = run_example(NAME_THE_REASONS, batch + header(batch=301))
-        self.assertEqual(lines[:-2], ["other", "header", "trailer", "other"])
+        lines = run_c("name_reasons.c", batch + header(batch=301))
+        self.assertEqual(lines, ["other", "header", "trailer", "other"])

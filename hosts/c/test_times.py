@@ -9,7 +9,7 @@ import unittest
 from unittest import mock
 
 from batches import call
-from test_loader import load, reconcile
+from programs import reconcile, salvage
 
 
 def days_of(year):
@@ -25,14 +25,15 @@ def draw_time(rng, day):
 
 
 # A zone file (RFC 8536) with one leap second, in 1972, since a machine may have no right/ zones.
-LEAP_ZONE = struct.pack(">4s16x6I iBB 4s ii", b"TZif", 0, 0, 1, 0, 1, 4, 0, 0, 0, b"UTC", 78796800, 1)
+LEAP_ZONE = struct.pack(">4s16x6I iBB 4s ii", b"TZif", 0, 0, 1, 0, 1, 4, 0, 0, 0, b"UTC",
+                        78796800, 1)
 
 
 class Times(unittest.TestCase):
     def check(self, zone, times):
         batch = b"".join(call(1, start=time) for time in times)
         with self.subTest(zone), mock.patch.dict(os.environ, TZ=zone):
-            for _, lines in [load(batch), reconcile(1, 1, [batch])]:
+            for _, lines in [salvage(batch), reconcile(1, 1, [batch])]:
                 printed = re.findall(r" at (\S+) for ", "\n".join(lines))
                 self.assertEqual(len(printed), len(times))
                 for found, written in zip(printed, times):

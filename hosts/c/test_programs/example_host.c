@@ -1,13 +1,10 @@
-// Hosts a C example in README.md, for test_readme.py. It passes standard input to the example's
-// `load`, and prints what is billed, what is held, and how many of the library's blocks are left.
-#include "salvager.h"
+// Hosts one of README.md's C examples, which readme.py puts above this source. It passes standard
+// input to `load`, and prints what is billed, held or asked for, and how many of the library's
+// blocks are left.
+#include "input.h"
 
-#include <assert.h>
 #include <inttypes.h>
-#include <stdio.h>
 #include <stdlib.h>
-
-bool load(const uint8_t *bytes, size_t size);
 
 static long blocks_made, blocks_freed;
 
@@ -44,16 +41,16 @@ void hold(const uint8_t *bytes, size_t size, const salvager_Problem *why) {
   salvager_drop_Text(&text);
 }
 
+void ask_again(int64_t first, int64_t last) {
+  printf("ask for %" PRId64 " to %" PRId64 "\n", first, last);
+}
+
 int main(void) {
   static const salvager_Allocator allocator = {
       .allocate = allocate, .allocate_zeros = allocate_zeros, .resize = resize, .release = release};
   salvager_use_allocator(&allocator);
 
-  static uint8_t batch[1 << 24];
-  size_t size = fread(batch, 1, sizeof batch, stdin);
-  assert(feof(stdin));
-
-  // A loader may well have no buffer for an empty file.
-  puts(load(size ? batch : NULL, size) ? "agrees" : "doesn't agree");
+  salvager_Bytes input = read_input();
+  puts(load(input.data, input.size) ? "agrees" : "doesn't agree");
   printf("%ld blocks left\n", blocks_made - blocks_freed);
 }
