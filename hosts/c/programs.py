@@ -9,18 +9,18 @@ TEST_PROGRAMS = Path(__file__).with_name("test_programs")
 TIME_LIMIT_SECONDS = 60
 
 
-def run_loader(*arguments):
-    return subprocess.run([LOADER, *arguments], capture_output=True, text=True,
+def run_loader(*arguments, stdout=subprocess.PIPE):
+    return subprocess.run([LOADER, *arguments], stdout=stdout, stderr=subprocess.PIPE, text=True,
                           timeout=TIME_LIMIT_SECONDS)
 
 
-def run_loader_on(batches, *arguments):
+def run_loader_on(batches, *arguments, stdout=subprocess.PIPE):
     """Runs the loader with these arguments, and then a file for each batch."""
     with tempfile.TemporaryDirectory() as folder:
         paths = [Path(folder, str(i)) for i in range(len(batches))]
         for path, batch in zip(paths, batches):
             path.write_bytes(batch)
-        return run_loader(*arguments, *paths)
+        return run_loader(*arguments, *paths, stdout=stdout)
 
 
 def code_and_lines(done):

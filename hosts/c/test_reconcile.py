@@ -51,6 +51,17 @@ class Reconcile(unittest.TestCase):
             "bill 2 from copy 1 at 83", "bill 3 from copy 1 at 46",
             "billed 2 calls, 120 s: the trailer agrees"], 0)
 
+    def test_a_range_that_has_none_of_the_calls(self):
+        self.check(5, 6, [header() + call(1) + call(2) + trailer(2, 120)], ["out of range"] * 2, [
+            "missing 5 to 6", "ask for 5 to 6",
+            "billed 0 calls, 0 s: the trailer differs by +2 calls, +120 s"], 1)
+
+    def test_copies_of_another_batch_can_outvote_the_right_one(self):
+        right, other = header() + call(1) + trailer(1, 60), header(8, 301) + call(1, 90)
+        self.check(1, 1, [right, other, other], ["outvoted", "billed", "repeat"], [
+            "bill 1 from copy 2 at 9", "ask for 1 to 1",
+            "billed 1 calls, 90 s: the trailer differs by +0 calls, -30 s"], 1)
+
     def test_a_dispute(self):
         self.check(1, 2, RIVALS, ["billed", "disputed", "disputed", "repeat", "disputed"], [
             "bill 1 from copy 1 at 9", "disputed 2", "ask for 2 to 2",
