@@ -1,6 +1,6 @@
 // Damages batches, and checks the library against the model and against what was written.
 
-import ./helpers { Form, call_bytes, element, header_bytes, hex, trailer_bytes }
+import ./helpers { Form, call_bytes, call_holding, header_bytes, hex, trailer_bytes }
 import ./model
 import ./packed { PhoneNumber, Seconds }
 import ./records { Call }
@@ -74,7 +74,7 @@ test "so is a batch with any one bit flipped, or any one byte lost" {
   form = each(Form.all)
   batch = concat([
     header_bytes(form),
-    call_bytes(1, 3599, form, "89 01 10 93 02 E2 00 9E 00"),
+    call_bytes(1, 3599, form, cause: 16, extra: "93 02 E2 00 9E 00"),
     call_bytes(2, 0),
     trailer_bytes(2, 3599, form),
   ])
@@ -111,7 +111,7 @@ test "so are headers, calls and trailers in any order" (jumble: Jumble) {
     batch += match setting {
       :alone => bytes
       :cut_short => copy bytes[..bytes.size - 1]
-      :inside_a_call => element(0xE2, call_bytes(0, 60)[2..] + element(0x90, bytes))
+      :inside_a_call => call_holding(bytes, sequence: 0)
     }
 
     if part is :call(seconds) and setting is not :cut_short { durations.push(seconds) }

@@ -1,4 +1,4 @@
-// What the tests share.
+// Writes the bytes that the tests share. It calls none of the library's code.
 
 import codec
 
@@ -33,11 +33,12 @@ pub fn trailer_bytes(calls: Int, seconds: Int, form: Form = :shortest) -> List<u
   element(0xE3, integer(0x8A, calls, form) + integer(0x8B, seconds, form), form)
 }
 
-// `extra` holds any optional fields.
+// A cause of 0, or from 128 to 255, is unreadable. `extra` is the hex of any fields after it.
 pub fn call_bytes(
   sequence: Int,
   seconds: Int,
   form: Form = :shortest,
+  cause: Int? = none,
   extra: Str = "",
 ) -> List<u8> {
   hhmmss = (seconds / 3600 * 100 + seconds / 60 % 60) * 100 + seconds % 60
@@ -45,7 +46,19 @@ pub fn call_bytes(
   timing = element(0x87, hex("2027 01 06 09 30 15 2B 0100"), form)
     + element(0x88, hex("{hhmmss.zero_pad(7)}C"), form)
 
-  fields =
+  var fields =
     integer(0x82, sequence, form) + element(0xA3, parties, form) + element(0xA6, timing, form)
+  if cause is some(code) { fields += element(0x89, [u8(code)]) }
   element(0xE2, fields + hex(extra), form)
+}
+
+// A call of one minute.
+pub fn call(sequence: Int) -> List<u8> { call_bytes(sequence, 60) }
+
+pub fn call_with_cause(cause: Int, sequence: Int = 1, seconds: Int = 60) -> List<u8> {
+  call_bytes(sequence, seconds, cause: cause)
+}
+
+pub fn call_holding(vendor_field: [u8], sequence: Int = 1) -> List<u8> {
+  element(0xE2, call(sequence)[2..] + element(0x90, vendor_field))
 }

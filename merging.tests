@@ -1,7 +1,7 @@
 // Reconciles drawn copies, and checks the library against the model and against what was written.
 
 import random
-import ./helpers { Form, call_bytes, header_bytes, hex, trailer_bytes }
+import ./helpers { Form, call_bytes, call_with_cause, header_bytes, hex, trailer_bytes }
 import ./merging_model
 import ./records { Call }
 import ./salvager { Outcome, Reconciliation, reconcile, salvage }
@@ -23,8 +23,7 @@ fn Part.bytes(self) -> List<u8> {
   match self {
     :header => header_bytes()
     :call(drawn) => {
-      extra = if drawn.cause is some(code) { "89 01 {code.hex(2)}" } else { "" }
-      bytes = call_bytes(drawn.sequence, 60 * drawn.minutes, drawn.form, extra)
+      bytes = call_bytes(drawn.sequence, 60 * drawn.minutes, drawn.form, drawn.cause)
       copy bytes[..bytes.size - Int(drawn.is_cut)]
     }
     :trailer(calls, minutes) => trailer_bytes(calls, 60 * minutes)
@@ -61,14 +60,9 @@ test "so is every way that four copies can give one call and its trailer" {
 
 test "and every way that four copies can give one call's cause" {
   set_time_limit(120s)
-  (low, high) = (call_bytes(1, 60, extra: "89 01 10"), call_bytes(1, 60, extra: "89 01 29"))
-  kinds = [
-    call_bytes(1, 60, extra: "89 01 00"),
-    copy low,
-    copy high,
-    high + high + low,
-    call_bytes(1, 90, extra: "89 01 29"),
-  ]
+  (low, high) = (call_with_cause(16), call_with_cause(41))
+  (unreadable, other_version) = (call_with_cause(0), call_with_cause(41, seconds: 90))
+  kinds = [unreadable, copy low, copy high, high + high + low, other_version]
   expect_model_agrees(1, 1, List.filled_by(4, _ => copy kinds[each(0..kinds.size)]))
 }
 

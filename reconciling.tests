@@ -1,16 +1,9 @@
-import ./helpers { call_bytes, header_bytes, hex, trailer_bytes }
+import ./helpers { call, call_bytes, call_with_cause, header_bytes, hex, trailer_bytes }
 
 const largest = Int.max_value()
 
-fn call(sequence: Int) -> List<u8> { call_bytes(sequence, 60) }
-
 // Another version of the same call.
 fn longer(sequence: Int) -> List<u8> { call_bytes(sequence, 90) }
-
-// A cause of 0, or above 127, is unreadable.
-fn caused(code: Int, sequence: Int = 1, seconds: Int = 60) -> List<u8> {
-  call_bytes(sequence, seconds, extra: "89 01 {code.hex(2)}")
-}
 
 fn changed(bytes: [u8], from: Str, to: Str) -> List<u8> {
   expect bytes.contains(hex(from))
@@ -120,7 +113,7 @@ test "a version in fewer copies than those that tie is disputed too" {
 }
 
 test "a repeat with no cause leaves the bill alone, and trailers that tie count as none" {
-  with_cause = call_bytes(1, 60, extra: "89 01 10")
+  with_cause = call_with_cause(16)
   reconciled = reconcile(1, 1, [with_cause + trailer_bytes(1, 60), call(1) + trailer_bytes(1, 61)])
   expect fates(reconciled) == "billed; repeat"
   expect reconciled.outcomes is [:billed(Bill { copy_index: 0, start: 0, end: 40, call: billed })]
@@ -167,7 +160,8 @@ test "each phone number, the start time, its zone and the duration tell versions
 }
 
 test "release causes, vendor fields, forms of length and headers don't" {
-  expect numbers(reconcile(1, 1, [header_bytes() + call(1), caused(17)])) == "bill 1 from 2 at 0"
+  expect numbers(reconcile(1, 1, [header_bytes() + call(1), call_with_cause(17)]))
+    == "bill 1 from 2 at 0"
 
   other = each(
     call_bytes(1, 60, extra: "89 00 90 01 42"),
@@ -226,7 +220,11 @@ test "the largest trailer counts the range from 1, and not the one from 0" {
 // ---- Release causes ----
 
 test "the cause in the most copies is billed, and each report keeps its own" {
-  copies: List<[u8]> = [caused(17) + trailer_bytes(1, 60), caused(16), caused(16)]
+  copies: List<[u8]> = [
+    call_with_cause(17) + trailer_bytes(1, 60),
+    call_with_cause(16),
+    call_with_cause(16),
+  ]
   reconciled = reconcile(1, 1, copies)
   expect reconciled.reports == copies.map(salvage)
   expect fates(reconciled) == "repeat; billed; repeat"
@@ -236,19 +234,24 @@ test "the cause in the most copies is billed, and each report keeps its own" {
 }
 
 test "one readable cause is enough" {
-  reconciled = reconcile(1, 1, [caused(0) + trailer_bytes(1, 60), call(1), call(1), caused(41)])
+  reconciled = reconcile(1, 1, [
+    call_with_cause(0) + trailer_bytes(1, 60),
+    call(1),
+    call(1),
+    call_with_cause(41),
+  ])
   expect fates(reconciled) == "repeat; repeat; repeat; billed"
   expect numbers(reconciled) == "bill 1 from 4 at 0"
   expect billed_causes(reconciled) == [:code(41)]
 }
 
 test "only causes from 1 to 127 count" {
-  (bad, good) = (caused(each(0, 128)), each(1, 127))
-  expect billed_causes(reconcile(1, 1, [bad, bad, caused(good), bad])) == [:code(u8(good))]
+  (bad, good) = (call_with_cause(each(0, 128)), each(1, 127))
+  expect billed_causes(reconcile(1, 1, [bad, bad, call_with_cause(good), bad])) == [:code(u8(good))]
 }
 
 test "of causes that tie, the lowest is billed, in either order" {
-  (high, low) = (caused(41) + trailer_bytes(1, 60), caused(16))
+  (high, low) = (call_with_cause(41) + trailer_bytes(1, 60), call_with_cause(16))
   (reconciled, swapped) = (reconcile(1, 1, [high, low]), reconcile(1, 1, [low, high]))
   expect numbers(reconciled) == "bill 1 from 2 at 0"
   expect numbers(swapped) == "bill 1 from 1 at 0"
@@ -256,22 +259,27 @@ test "of causes that tie, the lowest is billed, in either order" {
 }
 
 test "a copy counts once for each cause that it gives" {
-  repetitive = [16, 16, 16, 41].flat_map(code => caused(code)) + trailer_bytes(1, 60)
-  reconciled = reconcile(1, 1, [repetitive, caused(41)])
+  repetitive = [16, 16, 16, 41].flat_map(code => call_with_cause(code)) + trailer_bytes(1, 60)
+  reconciled = reconcile(1, 1, [repetitive, call_with_cause(41)])
   expect fates(reconciled) == "repeat repeat repeat billed; repeat"
   expect numbers(reconciled) == "bill 1 from 1 at 120"
   expect billed_causes(reconciled) == [:code(41)]
 }
 
 test "with no readable cause, the first appearance is billed" {
-  reconciled = reconcile(1, 1, [caused(0) + trailer_bytes(1, 60), call(1), call(1)])
+  reconciled = reconcile(1, 1, [call_with_cause(0) + trailer_bytes(1, 60), call(1), call(1)])
   expect numbers(reconciled) == "bill 1 from 1 at 0"
   expect billed_causes(reconciled) == [:unreadable]
-  expect billed_causes(reconcile(1, 1, [call(1), caused(0), caused(0)])) == [:absent]
+  expect billed_causes(reconcile(1, 1, [call(1), call_with_cause(0), call_with_cause(0)]))
+    == [:absent]
 }
 
 test "an outvoted call's cause counts" {
-  copies: List<[u8]> = [caused(16) + trailer_bytes(1, 60), caused(41), caused(41, seconds: 90)]
+  copies: List<[u8]> = [
+    call_with_cause(16) + trailer_bytes(1, 60),
+    call_with_cause(41),
+    call_with_cause(41, seconds: 90),
+  ]
   reconciled = reconcile(1, 1, copies)
   expect fates(reconciled) == "repeat; billed; outvoted"
   expect numbers(reconciled) == "bill 1 from 2 at 0"
@@ -280,15 +288,15 @@ test "an outvoted call's cause counts" {
 }
 
 test "a cause never settles a dispute" {
-  reconciled = reconcile(1, 1, [caused(16) + trailer_bytes(1, 60), longer(1)])
+  reconciled = reconcile(1, 1, [call_with_cause(16) + trailer_bytes(1, 60), longer(1)])
   expect fates(reconciled) == "disputed; disputed"
   expect numbers(reconciled) == "disputed 1"
   expect totals(reconciled) == "0 calls, 0 s: differs by 1 calls, 60 s"
 }
 
 test "each number's cause is settled on its own" {
-  batch = concat([caused(16), call(2), trailer_bytes(2, 120)])
-  reconciled = reconcile(1, 2, [batch, call(1) + caused(41, sequence: 2)])
+  batch = concat([call_with_cause(16), call(2), trailer_bytes(2, 120)])
+  reconciled = reconcile(1, 2, [batch, call(1) + call_with_cause(41, sequence: 2)])
   expect fates(reconciled) == "billed repeat; repeat billed"
   expect numbers(reconciled) == "bill 1 from 1 at 0, bill 2 from 2 at 37"
   expect billed_causes(reconciled) == [:code(16), :code(41)]
@@ -296,22 +304,31 @@ test "each number's cause is settled on its own" {
 }
 
 test "an outvoted call isn't billed for being the first with the cause" {
-  reconciled = reconcile(1, 1, [caused(41, seconds: 90), caused(16), caused(41)])
+  reconciled =
+    reconcile(1, 1, [call_with_cause(41, seconds: 90), call_with_cause(16), call_with_cause(41)])
   expect fates(reconciled) == "outvoted; repeat; billed"
   expect billed_causes(reconciled) == [:code(41)]
   expect totals(reconciled) == "1 calls, 60 s: no trailer"
 }
 
 test "a cause that only outvoted calls have gives way to the winning version's best" {
-  outvoted = caused(16, seconds: 90)
-  expect billed_causes(reconcile(1, 1, [caused(41), call(1), outvoted])) == [:code(41)]
+  outvoted = call_with_cause(16, seconds: 90)
+  expect billed_causes(reconcile(1, 1, [call_with_cause(41), call(1), outvoted])) == [:code(41)]
 
-  copies: List<[u8]> = [outvoted, outvoted, outvoted, call(1), caused(17), caused(41), caused(41)]
+  copies: List<[u8]> = [
+    outvoted,
+    outvoted,
+    outvoted,
+    call(1),
+    call_with_cause(17),
+    call_with_cause(41),
+    call_with_cause(41),
+  ]
   expect numbers(reconcile(1, 1, copies)) == "bill 1 from 6 at 0"
 }
 
 test "a winning version with no readable cause doesn't borrow one" {
-  reconciled = reconcile(1, 1, [call(1), call(1), caused(41, seconds: 90)])
+  reconciled = reconcile(1, 1, [call(1), call(1), call_with_cause(41, seconds: 90)])
   expect fates(reconciled) == "billed; repeat; outvoted"
   expect billed_causes(reconciled) == [:absent]
 }

@@ -1,4 +1,4 @@
-import ./helpers { Form, call_bytes, element, header_bytes, hex, trailer_bytes }
+import ./helpers { Form, call_bytes, call_with_cause, element, header_bytes, hex, trailer_bytes }
 
 const sequence = "82 01 2A"
 const parties = "A3 0A 84 04 55 05 01 F0 85 02 21 43"
@@ -69,7 +69,7 @@ test "a second duration is damage, since either could be the real one" {
 
 test "a call is billable without a readable release cause" {
   expect call_in(call_bytes(1, 60)).release_cause == :absent
-  expect call_in(call_bytes(1, 60, extra: "89 01 7F")).release_cause == :code(127)
+  expect call_in(call_with_cause(127)).release_cause == :code(127)
   extra = each("89 00", "89 01 00", "89 01 80", "89 02 00 80")
   expect call_in(call_bytes(1, 60, extra: extra)).release_cause == :unreadable
 }

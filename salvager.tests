@@ -1,23 +1,5 @@
-import ./helpers { call_bytes, element, header_bytes, hex, trailer_bytes }
-
-// Expects a batch that's made of these parts to be split back into them, and returns what each is.
-fn outline(parts: [List<u8>]) -> Text {
-  pieces = salvage(parts.flat_map(part => part)).pieces
-  expect pieces.map(piece => piece.end - piece.start) == parts.map(part => part.size)
-  pieces.map(piece => label(piece.content)).join(", ")
-}
-
-fn label(content: Content) -> Text {
-  match content {
-    :header(_) => "header"
-    :call(call) => "call {call.sequence}"
-    :trailer(_) => "trailer"
-    :padding => "padding"
-    :damaged(problem) => describe(problem)
-  }
-}
-
-fn call(sequence: Int) -> List<u8> { call_bytes(sequence, 60) }
+import ./helpers { call, call_bytes, element, header_bytes, hex, trailer_bytes }
+import ./outlining { outline, outline_parts }
 
 fn with_byte(take bytes: List<u8>, at: Size, value: u8) -> List<u8> {
   bytes[at] = value
@@ -25,31 +7,37 @@ fn with_byte(take bytes: List<u8>, at: Size, value: u8) -> List<u8> {
 }
 
 test "a clean batch is split into its records and padding" {
-  expect outline([header_bytes(), call(1), hex("00 FF"), call(2), trailer_bytes(2, 120), hex("FF")])
-    == "header, call 1, padding, call 2, trailer, padding"
+  expect outline_parts([
+    header_bytes(),
+    call(1),
+    hex("00 FF"),
+    call(2),
+    trailer_bytes(2, 120),
+    hex("FF"),
+  ]) == "header, call 1, padding, call 2, trailer, padding"
 }
 
 test "an empty batch has no pieces" { expect salvage([]).pieces.is_empty() }
 
 test "one bad length costs one call" {
-  expect outline([call(1), with_byte(call(2), 1, 0x7F), call(3)])
+  expect outline_parts([call(1), with_byte(call(2), 1, 0x7F), call(3)])
     == "call 1, the call record has a bad length or is cut short, call 3"
 }
 
 test "a length that ends exactly at a later record doesn't swallow the one between" {
-  expect outline([with_byte(call(1), 1, u8(2 * call(1).size - 2)), call(2), call(3)])
+  expect outline_parts([with_byte(call(1), 1, u8(2 * call(1).size - 2)), call(2), call(3)])
     == "the call record doesn't end where it should, call 2, call 3"
 }
 
 test "reading doesn't resume at a record with an invalid field, or at padding" {
   bad_duration = with_byte(call(1), call(1).size - 1, 0x0D)
-  expect outline([hex("42") + bad_duration + hex("00 00"), call(2)])
+  expect outline_parts([hex("42") + bad_duration + hex("00 00"), call(2)])
     == "not the start of a record, call 2"
-  expect outline([bad_duration + bad_duration, call(2)]) == "the duration is invalid, call 2"
+  expect outline_parts([bad_duration + bad_duration, call(2)]) == "the duration is invalid, call 2"
 }
 
 test "reading resumes at a header or a trailer too" {
-  expect outline([hex("42"), header_bytes(), hex("E2"), trailer_bytes(0, 0)])
+  expect outline_parts([hex("42"), header_bytes(), hex("E2"), trailer_bytes(0, 0)])
     == "not the start of a record, header, the call record has a bad length or is cut short, trailer"
 }
 
@@ -63,22 +51,22 @@ test "a call that's cut short isn't completed by what follows it" {
 }
 
 test "a call that lost its last bytes doesn't take the start of the next one" {
-  whole = call_bytes(1, 60, extra: "89 01 10 90 03 01 02 03")
+  whole = call_bytes(1, 60, cause: 16, extra: "90 03 01 02 03")
   required = copy whole[..call(1).size]
   optional = copy whole[required.size..whole.size - each(1, 2, 3)]
-  expect outline([required, optional, call(2)]) == "call 1, not the start of a record, call 2"
+  expect outline_parts([required, optional, call(2)]) == "call 1, not the start of a record, call 2"
 }
 
 test "a call isn't billed from required fields that the next one shares" {
   // The first call was cut inside its sequence number, which takes in the start of call 2.
   cut = hex("E2 28 82 06 01")
   expect records.parse(cut + call(2), 0) succeeds
-  expect outline([cut, call(2)]) == "another record begins inside this one, call 2"
+  expect outline_parts([cut, call(2)]) == "another record begins inside this one, call 2"
 }
 
 test "a header or a trailer that lost its last byte doesn't take the next record's tag" {
   whole = each(header_bytes(), trailer_bytes(1, 300))
-  expect outline([copy whole[..whole.size - 1], call(2)])
+  expect outline_parts([copy whole[..whole.size - 1], call(2)])
     == "another record begins inside this one, call 2"
 }
 
@@ -92,15 +80,15 @@ test "an intact call that ends in a record's tag is billed when the next record'
 test "a vendor field's bad length doesn't swallow the next call" {
   // The field now ends just before the two zeros that end call 2, so call 1 is well formed.
   second = call_bytes(2, 60, :indefinite)
-  first = call_bytes(1, 60, :indefinite, "90 {second.size.hex(2)}")
+  first = call_bytes(1, 60, :indefinite, extra: "90 {second.size.hex(2)}")
   expect records.parse(first + second, 0) succeeds
   optional = first.size - 4
-  expect outline([copy first[..optional], copy first[optional..], second])
+  expect outline_parts([copy first[..optional], copy first[optional..], second])
     == "call 1, not the start of a record, call 2"
 }
 
 test "a record's tag in a field doesn't spoil the call" {
-  expect outline([call_bytes(0xE2E3, 60, extra: "90 04 E2 23 82 01")]) == "call 58083"
+  expect outline_parts([call_bytes(0xE2E3, 60, extra: "90 04 E2 23 82 01")]) == "call 58083"
 }
 
 test "a long call's own length isn't taken for the start of a record" {
@@ -112,7 +100,7 @@ test "a long call's own length isn't taken for the start of a record" {
   var allowed = copy call(1)[2..]
   for tag in 0x90..=0x9E {
     for size in 0..=255 {
-      expect outline([element(0xE2, allowed + element(u8(tag), List.filled(size, u8(0))))])
+      expect outline_parts([element(0xE2, allowed + element(u8(tag), List.filled(size, u8(0))))])
         == "call 1"
     }
 
@@ -122,35 +110,35 @@ test "a long call's own length isn't taken for the start of a record" {
 
 test "nothing but padding is read after the trailer" {
   rest = each(call(2) + hex("00"), header_bytes() + call(2), trailer_bytes(1, 60), hex("42"))
-  expect outline([call(1), trailer_bytes(1, 60), hex("FF FF"), rest])
+  expect outline_parts([call(1), trailer_bytes(1, 60), hex("FF FF"), rest])
     == "call 1, trailer, padding, comes after the trailer"
 }
 
 test "a header never ends a batch" {
   rest = [header_bytes(), call(2), trailer_bytes(1, 60)]
-  expect outline([header_bytes()] + rest) == "header, a stray header, call 2, trailer"
-  expect outline([call(1), hex("42")] + rest)
+  expect outline_parts([header_bytes()] + rest) == "header, a stray header, call 2, trailer"
+  expect outline_parts([call(1), hex("42")] + rest)
     == "call 1, not the start of a record, header, call 2, trailer"
 }
 
 test "what comes after the trailer can be passed in again" {
   // The header that the bad length spells lets the old trailer end the batch.
   rest = before_bad_length + from_bad_length + call(3) + trailer_bytes(2, 120)
-  expect outline([header_bytes(), trailer_bytes(5, 100), rest])
+  expect outline_parts([header_bytes(), trailer_bytes(5, 100), rest])
     == "header, trailer, comes after the trailer"
-  expect salvage(rest).pieces.map(piece => label(piece.content)).join(", ")
+  expect outline(rest)
     == "the calling number has a bad length or is cut short, header, not the start of a record, call 3, trailer"
 }
 
 test "bytes lost across two calls can join them into one, which only the totals show" {
-  joined = call_bytes(1, 60)[..20] + call_bytes(2, 3600)[20..]
+  joined = call(1)[..20] + call_bytes(2, 3600)[20..]
   trailer = trailer_bytes(2, 3660)
-  expect outline([joined, trailer]) == "call 1, trailer"
+  expect outline_parts([joined, trailer]) == "call 1, trailer"
   expect salvage(joined + trailer).comparison == differs(1, 60)
 }
 
 test "a repeated call is returned each time" {
-  expect outline([call(1), call(1)]) == "call 1, call 1"
+  expect outline_parts([call(1), call(1)]) == "call 1, call 1"
 }
 
 fn comparison_with(trailer: [u8]) -> Comparison { salvage(call(1) + call(2) + trailer).comparison }
@@ -177,7 +165,7 @@ test "a missing duration isn't filled in, even when the trailer implies it" {
     element(0xE2, hex("82 01 02 A3 06 84 01 21 85 01 43 A6 0C 87 0A 20 27 01 06 09 30 15 2B 01 00"))
 
   parts = [call(1), no_duration, trailer_bytes(2, 105)]
-  expect outline(parts) == "call 1, the duration is missing, trailer"
+  expect outline_parts(parts) == "call 1, the duration is missing, trailer"
 
   report = salvage(parts.flat_map(part => part))
   expect report.found == Totals { calls: 1, seconds: 60 } and report.comparison == differs(1, 45)
@@ -188,7 +176,7 @@ test "a missing duration isn't filled in, even when the trailer implies it" {
 // Returns the outline, the totals found, and how the trailer compares with them.
 fn summary(parts: [List<u8>]) -> (Text, (Int, Int), Comparison) {
   Report { found, comparison, .. } = salvage(parts.flat_map(part => part))
-  (outline(parts), (Int(found.calls), Int(found.seconds)), comparison)
+  (outline_parts(parts), (Int(found.calls), Int(found.seconds)), comparison)
 }
 
 const next_header = hex("E1 07 80 01 07 81 02 01 2D")
@@ -273,8 +261,8 @@ test "a stray isn't compared, even if the calls after it make its totals right" 
 test "damage after a trailer doesn't decide whether it ends the batch" {
   damage = each(hex("42"), copy header_bytes()[..5], copy call(2)[..20])
   old_trailer = trailer_bytes(5, 100)
-  expect outline([old_trailer + damage, call(3)]) == "a stray trailer, call 3"
-  expect outline([old_trailer, damage]) == "trailer, comes after the trailer"
-  expect outline([old_trailer, damage + header_bytes() + call(3)])
+  expect outline_parts([old_trailer + damage, call(3)]) == "a stray trailer, call 3"
+  expect outline_parts([old_trailer, damage]) == "trailer, comes after the trailer"
+  expect outline_parts([old_trailer, damage + header_bytes() + call(3)])
     == "trailer, comes after the trailer"
 }

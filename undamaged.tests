@@ -1,6 +1,7 @@
 // Checks that a batch with no damage gives back just what was written.
 
-import ./helpers { call_bytes, element, header_bytes, hex, trailer_bytes }
+import ./helpers { call, call_holding, element, header_bytes, hex, trailer_bytes }
+import ./outlining { outline }
 import ./records { Totals }
 import ./salvager { Content, Piece, Report, salvage }
 import ./writer { Padding, WrittenCall, WrittenPair }
@@ -44,24 +45,8 @@ test "so does a trailer with any totals" (trailer: WrittenPair) {
 // The rest are about the one exception, which is a record whose values spell another record. That's
 // too rare to be drawn. The switch never writes one.
 
-fn label(piece: Piece) -> Text {
-  match piece.content {
-    :header(_) => "header"
-    :call(call) => "call {call.sequence}"
-    :trailer(_) => "trailer"
-    :padding => "padding"
-    :damaged(problem) => salvager.describe(problem)
-  }
-}
-
-fn outline(batch: [u8]) -> Text { salvage(batch).pieces.map(label).join(", ") }
-
-fn call_holding(vendor_field: [u8]) -> List<u8> {
-  element(0xE2, call_bytes(1, 60)[2..] + element(0x90, vendor_field))
-}
-
 test "a call that holds a call can't be told from one that lost its end, so both are billed" {
-  second = call_bytes(2, 60)
+  second = call(2)
   whole = call_holding(List.filled(second.size, u8(7)))
   expect whole[..whole.size - second.size] + second == call_holding(second)
   expect outline(call_holding(second)) == "call 1, not the start of a record, call 2"
@@ -74,7 +59,7 @@ test "a header or a trailer inside a call is a stray, or ends the batch, as any 
     (trailer_bytes(1, 60), "trailer, comes after the trailer"),
   )
 
-  expect outline(concat([header_bytes(), call_holding(inner), call_bytes(2, 60)]))
+  expect outline(concat([header_bytes(), call_holding(inner), call(2)]))
     == "header, call 1, not the start of a record, {rest}"
 }
 
@@ -82,7 +67,7 @@ test "a sequence number and a calling number can spell a trailer between them" {
   // The trailer is E3 0A, 8A 05 00 A3 08 84 03 and 8B 01 00. The calling number is #81000.
   parties = hex("A3 08 84 03 8B 01 00 85 01 21")
   timing = hex("A6 12 87 0A 20 27 01 06 09 30 15 2B 01 00 88 04 00 00 20 5C")
-  call = element(0xE2, concat([hex("82 06 00 E3 0A 8A 05 00"), parties, timing]))
-  expect records.parse(call, 0) succeeds
-  expect outline(call) == "another record begins inside this one, trailer, comes after the trailer"
+  outer = element(0xE2, concat([hex("82 06 00 E3 0A 8A 05 00"), parties, timing]))
+  expect records.parse(outer, 0) succeeds
+  expect outline(outer) == "another record begins inside this one, trailer, comes after the trailer"
 }
