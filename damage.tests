@@ -69,7 +69,7 @@ test "a damaged batch is read as the model reads it" (
   }
 }
 
-test "so is a batch with any one bit flipped, or any one byte lost" {
+test "a batch with any one bit flipped, or any one byte lost, is read as the model reads it" {
   set_time_limit(120s)
   form = each(Form.all)
   batch = concat([
@@ -94,7 +94,7 @@ type Miss = Int where -1 <= it <= 1
 type Setting = alone | cut_short | inside_a_call
 type Jumble = List<(Part, Setting)> where it.size <= 16
 
-test "so are headers, calls and trailers in any order" (jumble: Jumble) {
+test "headers, calls and trailers in any order are read as the model reads them" (jumble: Jumble) {
   var batch = List<u8>(), durations = List<Int>()
   for (part, setting) in jumble {
     if setting is :inside_a_call { durations.push(60) }

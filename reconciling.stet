@@ -1,4 +1,4 @@
-// Merges the copies of one batch by sequence number, so that each call is billed at most once.
+// Reconciles the copies of one batch by sequence number, so that each call is billed at most once.
 
 part of salvager
 

@@ -10,7 +10,7 @@ fn changed(bytes: [u8], from: Str, to: Str) -> List<u8> {
   bytes.replace(hex(from), hex(to))
 }
 
-// The first copy in several of the ticket's cases. Its second call is damaged.
+// A batch of three calls, in which the second has an invalid duration.
 fn damaged_batch() -> List<u8> {
   concat([
     header_bytes(),
@@ -21,7 +21,7 @@ fn damaged_batch() -> List<u8> {
   ])
 }
 
-// Copies count from 1 here, as they do in the ticket.
+// Copies count from 1 here, as they do in the sample loader's output.
 fn numbers(reconciled: Reconciliation) -> Text {
   lines = reconciled.outcomes.map(outcome => match outcome {
     :billed(bill) => "bill {bill.call.sequence} from {bill.copy_index + 1} at {bill.start}"
@@ -67,7 +67,7 @@ test "a damaged call is missing" {
   expect totals(reconciled) == "2 calls, 120 s: differs by 1 calls, 60 s"
 }
 
-test "a partial resend fills the gap" {
+test "a partial resend supplies a missing call" {
   resend = concat([header_bytes(), call(2), trailer_bytes(1, 60)])
   reconciled = reconcile(1, 3, [damaged_batch(), resend])
   expect fates(reconciled) == "billed billed; billed"
@@ -98,7 +98,7 @@ test "versions in as many copies are disputed, however often one is repeated" {
   expect totals(reconciled) == "1 calls, 60 s: differs by 1 calls, 60 s"
 }
 
-test "a third copy settles the dispute" {
+test "a third copy settles a dispute" {
   (one, other) = rival_copies()
   reconciled = reconcile(1, 2, [one, other, call(2)])
   expect fates(reconciled) == "billed outvoted outvoted; repeat billed; repeat"
@@ -106,7 +106,7 @@ test "a third copy settles the dispute" {
   expect totals(reconciled) == "2 calls, 120 s: agrees"
 }
 
-test "a version in fewer copies than those that tie is disputed too" {
+test "a version in fewer copies than those that tie is disputed with them" {
   both = call(1) + longer(1)
   expect fates(reconcile(1, 1, [call_bytes(1, 5), both, both]))
     == "disputed; disputed disputed; disputed disputed"
@@ -159,7 +159,7 @@ test "each phone number, the start time, its zone and the duration tell versions
   expect numbers(reconcile(1, 1, [call(1), changed(call(1), from, to)])) == "disputed 1"
 }
 
-test "release causes, vendor fields, forms of length and headers don't" {
+test "release causes, vendor fields, forms of length and headers don't tell versions apart" {
   expect numbers(reconcile(1, 1, [header_bytes() + call(1), call_with_cause(17)]))
     == "bill 1 from 2 at 0"
 
@@ -174,7 +174,7 @@ test "release causes, vendor fields, forms of length and headers don't" {
   expect numbers(reconcile(1, 1, [header_bytes() + call(1), other])) == "bill 1 from 1 at 9"
 }
 
-test "nor does the sign of a zone of zero" {
+test "the sign of a zone of zero doesn't tell versions apart" {
   (east, west) = (changed(call(1), "2B 01", "2B 00"), changed(call(1), "2B 01", "2D 00"))
   expect numbers(reconcile(1, 1, [east, west])) == "bill 1 from 1 at 0"
 }
@@ -233,7 +233,7 @@ test "the cause in the most copies is billed, and each report keeps its own" {
   expect totals(reconciled) == "1 calls, 60 s: agrees"
 }
 
-test "one readable cause is enough" {
+test "a cause is billed even if only one copy has a readable one" {
   reconciled = reconcile(1, 1, [
     call_with_cause(0) + trailer_bytes(1, 60),
     call(1),

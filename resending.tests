@@ -32,16 +32,15 @@ fn calls_in(batch: [u8]) -> List<Call> {
 fn billed_after_resends(range: Run, form: Form, damaged: [u8]) -> List<Call> {
   var copies: List<List<u8>> = [damaged]
   for _ in 0..=3 {
-    merged = reconcile(range.first, range.last, copies.map(bytes => bytes[..]))
-    if merged.comparison is :agrees {
-      return merged.outcomes.filter_map(each => if each is :billed(bill) {
+    reconciled = reconcile(range.first, range.last, copies.map(bytes => bytes[..]))
+    if reconciled.comparison is :agrees {
+      return reconciled.outcomes.filter_map(outcome => {
+        :billed(bill) = outcome else return none
         bill.call
-      } else {
-        none
       })
     }
 
-    for run in merged.requests { copies.push(written(run, form)) }
+    for run in reconciled.requests { copies.push(written(run, form)) }
   }
 
   []
@@ -53,12 +52,12 @@ const unseen_loss = "04 55 05"
 
 test "damage goes unseen in a call that isn't asked for" {
   damaged = written(Run { first: 1, last: 1 }, :indefinite).replace(hex(unseen_loss), "")
-  merged = reconcile(1, 1, [damaged])
-  expect merged.requests.is_empty()
-  expect merged.outcomes is [:billed(bill)] and bill.call.calling.size == 1
+  reconciled = reconcile(1, 1, [damaged])
+  expect reconciled.requests.is_empty()
+  expect reconciled.outcomes is [:billed(bill)] and bill.call.calling.size == 1
 }
 
-test "whichever other bytes are lost, each call is billed once, to its own caller" {
+test "unless a loss goes unseen, resends get each call billed once, to its own caller" {
   set_time_limit(120s)
   (range, form) = (each(ranges), each(Form.shortest, Form.indefinite))
   batch = written(range, form)
@@ -75,7 +74,7 @@ test "whichever other bytes are lost, each call is billed once, to its own calle
 }
 
 // A phone number or a start time can be changed unseen, so those aren't compared.
-test "whichever bit is flipped, each number is billed for its own duration" {
+test "whichever bit is flipped, resends get each number billed for its own duration" {
   set_time_limit(120s)
   (range, form) = (each(ranges), each(Form.all))
   batch = written(range, form)
@@ -89,7 +88,7 @@ test "whichever bit is flipped, each number is billed for its own duration" {
   }
 }
 
-// README.md tells a loader to remove repeats by number and version, and to check numbers by
+// README.md tells a caller to remove repeats by number and version, and to check numbers by
 // reconciling.
 test "whatever number a call is given, it's no repeat, and reconciling one copy notices" {
   (range, form) = (Run { first: 1, last: 3 }, each(Form.all))

@@ -1,5 +1,5 @@
 // Splits a batch of call records into what can be billed and what can't. The library's other job,
-// merging the copies of a batch, is in reconciling.stet.
+// reconciling the copies of a batch, is in reconciling.stet.
 
 part rules, lemmas, reconciling, reconciling_rules, reconciling_lemmas
 

@@ -36,7 +36,7 @@ test "reading doesn't resume at a record with an invalid field, or at padding" {
   expect outline_parts([bad_duration + bad_duration, call(2)]) == "the duration is invalid, call 2"
 }
 
-test "reading resumes at a header or a trailer too" {
+test "reading resumes at a header or a trailer, as it does at a call" {
   expect outline_parts([hex("42"), header_bytes(), hex("E2"), trailer_bytes(0, 0)])
     == "not the start of a record, header, the call record has a bad length or is cut short, trailer"
 }
@@ -198,7 +198,7 @@ test "a header that a bad length spells is a stray" {
   expect summary(parts) == ("header, call 1, {damage}, call 3, trailer", (2, 120), differs(1, 60))
 }
 
-test "that bad length costs one call of 5,000" {
+test "a bad length that spells a header costs one call of 5,000" {
   var batch = header_bytes() + call(1) + before_bad_length + from_bad_length
   for sequence in 3..=5000 { batch.extend(call(sequence)) }
 

@@ -37,7 +37,7 @@ test "an undamaged batch gives back just what was written" (
   expect salvage(batch.bytes) == Report { pieces: batch.pieces, found, comparison: :agrees }
 }
 
-test "so does a trailer with any totals" (trailer: WrittenPair) {
+test "an undamaged trailer gives back its totals, whatever they are" (trailer: WrittenPair) {
   bytes = trailer.trailer_bytes()
   expect salvage(bytes).pieces == [Piece { start: 0, end: bytes.size, content: trailer.trailer() }]
 }

@@ -181,25 +181,25 @@ static void print_outcome(const salvager_Outcome *outcome) {
   }
 }
 
-static void print_reconciliation(const salvager_Reconciliation *merged) {
-  for (size_t copy = 0; copy < merged->reports.size; copy++) {
+static void print_reconciliation(const salvager_Reconciliation *result) {
+  for (size_t copy = 0; copy < result->reports.size; copy++) {
     printf("copy %zu\n", copy + 1);
-    const salvager_PieceList *pieces = &merged->reports.data[copy].pieces;
+    const salvager_PieceList *pieces = &result->reports.data[copy].pieces;
     for (size_t i = 0; i < pieces->size; i++) {
-      salvager_FateOrNone fate = merged->fates.data[copy].data[i];
+      salvager_FateOrNone fate = result->fates.data[copy].data[i];
       print_piece(&pieces->data[i]);
       if (fate.is_some) printf(" [%s]", fate_names[fate.value]);
       putchar('\n');
     }
   }
 
-  for (size_t i = 0; i < merged->outcomes.size; i++) print_outcome(&merged->outcomes.data[i]);
-  for (size_t i = 0; i < merged->requests.size; i++) {
-    salvager_Run run = merged->requests.data[i];
+  for (size_t i = 0; i < result->outcomes.size; i++) print_outcome(&result->outcomes.data[i]);
+  for (size_t i = 0; i < result->requests.size; i++) {
+    salvager_Run run = result->requests.data[i];
     printf("ask for %" PRId64 " to %" PRId64 "\n", run.first, run.last);
   }
 
-  print_totals("billed", merged->billed, merged->comparison);
+  print_totals("billed", result->billed, result->comparison);
 }
 
 static int reconcile_copies(int64_t first, int64_t last, salvager_BytesSlice copies) {

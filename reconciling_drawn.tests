@@ -2,7 +2,7 @@
 
 import random
 import ./helpers { Form, call_bytes, call_with_cause, header_bytes, hex, trailer_bytes }
-import ./merging_model
+import ./reconciling_model
 import ./records { Call }
 import ./salvager { Outcome, Reconciliation, reconcile, salvage }
 import ./writer { WrittenCall }
@@ -43,14 +43,14 @@ fn reconciled(first: Int, last: Int, copies: [List<u8>]) -> Reconciliation {
 
 fn expect_model_agrees(first: Int, last: Int, copies: [List<u8>]) {
   reports = copies.map(bytes => salvage(bytes))
-  expect reconciled(first, last, copies) == merging_model.reconciled(first, last, reports)
+  expect reconciled(first, last, copies) == reconciling_model.reconciled(first, last, reports)
 }
 
 test "copies are reconciled as the model does it" (a: Number, b: Number, sent: Copies) {
   expect_model_agrees(min(a, b), max(a, b), sent.map(each => each.bytes()))
 }
 
-test "so is every way that four copies can give one call and its trailer" {
+test "the model agrees on every way that four copies can give one call and its trailer" {
   set_time_limit(120s)
   (short, long) = (call_bytes(1, 60), call_bytes(1, 90))
   (agreeing, other) = (trailer_bytes(1, 60), trailer_bytes(1, 90))
@@ -58,7 +58,7 @@ test "so is every way that four copies can give one call and its trailer" {
   expect_model_agrees(1, 1, List.filled_by(4, _ => copy kinds[each(0..kinds.size)]))
 }
 
-test "and every way that four copies can give one call's cause" {
+test "the model agrees on every way that four copies can give one call's cause" {
   set_time_limit(120s)
   (low, high) = (call_with_cause(16), call_with_cause(41))
   (unreadable, other_version) = (call_with_cause(0), call_with_cause(41, seconds: 90))
