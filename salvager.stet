@@ -1,7 +1,10 @@
 // Splits a batch of call records into what can be billed and what can't. The library's other job,
 // reconciling the copies of a batch, is in reconciling.stet.
 
-part rules, lemmas, reconciling, reconciling_rules, reconciling_lemmas
+part rules, lemmas
+part reconciling, reconciling_rules, reconciling_lemmas
+part reconciling/versions, reconciling/causes, reconciling/trailers
+part reconciling/bills, reconciling/fates, reconciling/outcomes, reconciling/requests
 
 // A panic would abort the loader. This covers the modules that are imported too.
 must not panic

@@ -1,0 +1,69 @@
+// Says what became of each number in the range, and adds up the bills.
+
+part of salvager
+
+// The missing numbers are the gaps between the verdicts, so the range itself is never walked.
+fn list_outcomes(range: Run, verdicts: Map<Natural, Verdict>) -> List<Outcome> {
+  proved require fits(range, verdicts)
+  claim every number: Int {
+    result.count(outcome => covers(outcome, number)) == Int(range.has(number))
+  }
+
+  claim is_rising(result) and result.size <= 2 * verdicts.size + 1
+  claim every outcome in result { follows_from(range, verdicts, outcome) }
+  claim spans(result, range.first, range.last) and result.size <= range.last - range.first + 1
+
+  // `listed` is the last number so far, since the next one may be too large for an Int.
+  var outcomes = List<Outcome>(), listed = range.first - 1
+  numbers = verdicts.keys().sorted()
+  for i, number in numbers {
+    invariant listed == if i == 0 { range.first - 1 } else { numbers[i - 1] }
+    invariant every each: Int {
+      outcomes.count(outcome => covers(outcome, each)) == Int(range.first <= each <= listed)
+    }
+
+    invariant every outcome in outcomes { follows_from(range, verdicts, outcome) }
+    invariant is_rising(outcomes) and outcomes.size <= min(2 * i, listed - range.first + 1)
+    invariant if outcomes.last() is some(latest) {
+      first_number(outcomes[0]) == range.first
+        and last_number(latest) == listed
+        and latest is not :missing(_)
+    }
+
+    if listed < number - 1 {
+      outcomes.push(:missing(Run { first: listed + 1, last: number - 1 }))
+    }
+
+    outcomes.push(match verdicts[number] {
+      :billed(bill) => :billed(bill)
+      :disputed => :disputed(number)
+    })
+
+    listed = number
+  }
+
+  if listed < range.last {
+    outcomes.push(:missing(Run { first: listed + 1, last: range.last }))
+  }
+
+  outcomes
+}
+
+fn add_up(outcomes: [Outcome]) -> Totals {
+  // There are at most two for each entry of a Map, which is too few for the seconds to overflow.
+  proved require outcomes.size <= 1 << 33
+  claim result.calls == outcomes.count(outcome => outcome is :billed(_))
+  claim result.seconds == outcomes.sum(charged_seconds)
+
+  var calls = 0, seconds = 0
+  for i, outcome in outcomes {
+    // No call lasts 100 hours.
+    invariant 0 <= calls <= i and 0 <= seconds <= calls * 100 * 3600
+
+    :billed(bill) = outcome else continue
+    calls += 1
+    seconds += bill.call.seconds
+  }
+
+  Totals { calls, seconds }
+}
