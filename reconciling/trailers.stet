@@ -2,8 +2,8 @@
 
 part of salvager
 
-// Asks each copy how many seconds its trailer gives for as many calls as the range has. A partial
-// resend's trailer counts fewer, so it answers another question.
+// Of the trailers that count as many calls as the range has, returns the one in the most copies. A
+// partial resend's trailer counts fewer, so it answers another question.
 fn choose_trailer(range: Run, reports: [Report]) -> Totals? {
   spec size = range.last - range.first + 1
   claim if result is some(stated) {
@@ -15,15 +15,7 @@ fn choose_trailer(range: Run, reports: [Report]) -> Totals? {
   // No trailer can count the widest range.
   calls = try (range.last - range.first).checked_add(1)
 
-  var trailers = Poll<Natural>.new()
-  for i, report in reports {
-    invariant every stated: Totals {
-      trailers.votes_for(vote_on(stated)) == copies_stating(reports[..i], stated)
-    }
-
-    trailers.cast(trailers_in(report.pieces))
-  }
-
+  trailers = poll_trailers(reports)
   prove every vote: Vote<Natural> {
     trailers.votes_for(vote)
       == copies_stating(reports, Totals { calls: vote.question, seconds: vote.answer })
@@ -33,17 +25,32 @@ fn choose_trailer(range: Run, reports: [Report]) -> Totals? {
   Totals { calls, seconds: try (try leads.get(calls)).winner }
 }
 
-fn vote_on(stated: Totals) -> Vote<Natural> {
-  Vote { question: stated.calls, answer: stated.seconds }
+// Asks each copy how many seconds its trailer gives for the number of calls that it counts.
+fn poll_trailers(reports: [Report]) -> Poll<Natural> {
+  claim every stated: Totals {
+    result.votes_for(trailer_vote(stated)) == copies_stating(reports, stated)
+  }
+
+  var trailers = Poll<Natural>.new()
+  for report in reports { trailers.cast(trailer_ballot(report.pieces)) }
+
+  trailers
 }
 
-fn trailers_in(pieces: [Piece]) -> Set<Vote<Natural>> {
-  claim every stated: Totals { result.has(vote_on(stated)) == has_trailer(pieces, stated) }
+fn trailer_ballot(pieces: [Piece]) -> Set<Vote<Natural>> {
+  claim every stated: Totals {
+    result.has(trailer_vote(stated)) == has_trailer(pieces, stated)
+  }
 
   var ballot = Set<Vote<Natural>>()
   for piece in pieces {
-    if piece.content is :trailer(stated) { ballot.add(vote_on(stated)) }
+    :trailer(stated) = piece.content else continue
+    ballot.add(trailer_vote(stated))
   }
 
   ballot
+}
+
+fn trailer_vote(stated: Totals) -> Vote<Natural> {
+  Vote { question: stated.calls, answer: stated.seconds }
 }

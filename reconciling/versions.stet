@@ -1,4 +1,4 @@
-// The vote on versions. Of each number's, the one that's in the most copies wins.
+// The vote on versions. Of those that a number has, the one in the most copies wins.
 
 part of salvager
 
@@ -10,11 +10,7 @@ fn version_of(call: Call) -> Version {
   Version { calling, called, start_time, seconds }
 }
 
-fn vote_for(call: Call) -> Vote<Version> {
-  Vote { question: call.sequence, answer: version_of(call) }
-}
-
-// Asks each copy which versions it has of each number in the range.
+// Returns the lead on each number in the range that any copy gives. It has no winner in a tie.
 fn leading_versions(range: Run, reports: [Report]) -> Map<Natural, Lead<Version>> {
   claim every number: Natural {
     result.has(number) == (range.has(number) and is_given(reports, number))
@@ -28,24 +24,17 @@ fn leading_versions(range: Run, reports: [Report]) -> Map<Natural, Lead<Version>
 
   claim every number, lead in result { (lead.winner is not none) == has_winner(reports, number) }
 
-  var versions = Poll<Version>.new()
-  for i, report in reports {
-    invariant every call: Call {
-      versions.votes_for(vote_for(call))
-        == if range.has(call.sequence) { copies_with(reports[..i], call) } else { 0 }
-    }
-
-    versions.cast(versions_in(range, report.pieces))
-  }
-
-  prove every vote: Vote<Version> { vote_for(call_for(vote)) == vote }
+  versions = poll_versions(range, reports)
+  prove every vote: Vote<Version> { version_vote(call_for(vote)) == vote }
   prove every vote: Vote<Version> {
     versions.votes_for(vote)
       == if range.has(vote.question) { copies_with(reports, call_for(vote)) } else { 0 }
   }
 
   prove every call: Call {
-    if range.has(call.sequence) { wins(reports, call) == versions.is_won_by(vote_for(call)) }
+    if range.has(call.sequence) {
+      wins(reports, call) == versions.is_won_by(version_vote(call))
+    }
   }
 
   leads = versions.leads()
@@ -56,15 +45,33 @@ fn leading_versions(range: Run, reports: [Report]) -> Map<Natural, Lead<Version>
   leads
 }
 
-fn versions_in(range: Run, pieces: [Piece]) -> Set<Vote<Version>> {
+// Asks each copy which versions it has of each number in the range.
+fn poll_versions(range: Run, reports: [Report]) -> Poll<Version> {
   claim every call: Call {
-    result.has(vote_for(call)) == (range.has(call.sequence) and has_version(pieces, call))
+    result.votes_for(version_vote(call))
+      == if range.has(call.sequence) { copies_with(reports, call) } else { 0 }
+  }
+
+  var versions = Poll<Version>.new()
+  for report in reports { versions.cast(version_ballot(range, report.pieces)) }
+
+  versions
+}
+
+fn version_ballot(range: Run, pieces: [Piece]) -> Set<Vote<Version>> {
+  claim every call: Call {
+    result.has(version_vote(call)) == (range.has(call.sequence) and has_version(pieces, call))
   }
 
   var ballot = Set<Vote<Version>>()
   for piece in pieces {
-    if piece.content is :call(call) and range.has(call.sequence) { ballot.add(vote_for(call)) }
+    :call(call) = piece.content else continue
+    if range.has(call.sequence) { ballot.add(version_vote(call)) }
   }
 
   ballot
+}
+
+fn version_vote(call: Call) -> Vote<Version> {
+  Vote { question: call.sequence, answer: version_of(call) }
 }
