@@ -116,10 +116,10 @@ export fn reconcile(first: Int, last: Int, copies: [[u8]]) -> Reconciliation fai
     tiling_is_in_order(report.pieces, copies[i].size)
   }
 
-  verdicts = settle(range, reports)
-  fates = list_fates(range, reports, verdicts)
-  outcomes = list_outcomes(range, verdicts)
-  proof outcomes_are_fair(range, reports, verdicts, outcomes)
+  settled = settle(range, reports)
+  fates = list_fates(range, reports, settled.bills)
+  outcomes = list_outcomes(range, settled)
+  proof outcomes_are_fair(range, reports, settled, outcomes)
 
   billed = add_up(outcomes)
   comparison: Comparison = match choose_trailer(range, reports) {

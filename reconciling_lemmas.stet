@@ -3,7 +3,7 @@
 
 part of salvager
 
-// ---- Verdicts ----
+// ---- Versions ----
 
 // A call of the version that the vote is for.
 spec fn call_for(vote: Vote<Version>) -> Call {
@@ -11,75 +11,89 @@ spec fn call_for(vote: Vote<Version>) -> Call {
   Call { sequence: vote.question, calling, called, start_time, seconds, release_cause: :absent }
 }
 
-spec fn outcome_of(number: Natural, verdict: Verdict) -> Outcome {
-  if verdict is :billed(bill) { :billed(bill) } else { :disputed(number) }
-}
-
-// Whether each verdict is on a number in the range, and bills no other.
-spec fn fits(range: Run, verdicts: Map<Natural, Verdict>) -> Bool {
-  every number, verdict in verdicts {
-    range.has(number) and if verdict is :billed(bill) { bill.call.sequence == number } else { true }
-  }
-}
-
-spec fn are_fair(reports: [Report], verdicts: Map<Natural, Verdict>) -> Bool {
-  every number, verdict in verdicts { is_fair_outcome(reports, outcome_of(number, verdict)) }
-}
-
-spec fn is_settled(range: Run, reports: [Report], verdicts: Map<Natural, Verdict>) -> Bool {
-  fits(range, verdicts) and are_fair(reports, verdicts) and every number: Natural {
-    if range.has(number) and is_given(reports, number) { verdicts.has(number) }
-  }
-}
-
-// Whether meeting this call is enough for a verdict on its number.
-spec fn decides(leads: Map<Natural, Lead<Version>>, call: Call) -> Bool {
-  leads.get(call.sequence) is some(lead)
-    and (lead.winner is none or lead.winner == version_of(call))
-}
-
-// Whether each verdict is fair, except that a bill's version may turn up with a better cause.
-spec fn are_candidates(reports: [Report], verdicts: Map<Natural, Verdict>) -> Bool {
-  every number, verdict in verdicts {
-    match verdict {
-      :billed(bill) => wins(reports, bill.call) and is_first_appearance(reports, bill)
-      :disputed => is_given(reports, number) and not has_winner(reports, number)
+spec fn are_leads(range: Run, reports: [Report], leads: Leads) -> Bool {
+  (every number: Natural {
+    leads.has(number) == (range.has(number) and is_given(reports, number))
+  })
+    and (every number, lead in leads { (lead.winner is not none) == has_winner(reports, number) })
+    and every call: Call {
+      if leads.get(call.sequence) is some(lead) {
+        wins(reports, call) == (lead.winner == version_of(call))
+      }
     }
+}
+
+// ---- Bills ----
+
+// Whether each bill is the first of its kind, and of the version that wins its number. That version
+// may still turn up with a better cause.
+spec fn are_candidates(range: Run, reports: [Report], bills: Map<Natural, Bill>) -> Bool {
+  every number, bill in bills {
+    range.has(number)
+      and bill.call.sequence == number
+      and wins(reports, bill.call)
+      and is_first_appearance(reports, bill)
   }
 }
 
-// Whether the verdicts allow for this piece. If it decides its number, that has a verdict, and
-// isn't billed with a worse cause.
+// Whether the bills allow for this piece. If it's of a winning version, its number has a bill, and
+// not with a worse cause.
 spec fn is_weighed(
   reports: [Report],
-  leads: Map<Natural, Lead<Version>>,
-  verdicts: Map<Natural, Verdict>,
+  leads: Leads,
+  bills: Map<Natural, Bill>,
   piece: Piece,
 ) -> Bool {
   :call(call) = piece.content else return true
-  if not decides(leads, call) { return true }
-  verdict = verdicts.get(call.sequence) else return false
-  not (verdict is :billed(bill) and outranks(reports, call, bill.call))
+  if not is_winning(leads, call) { return true }
+  bills.get(call.sequence) is some(bill) and not outranks(reports, call, bill.call)
 }
 
-spec fn follows_from(range: Run, verdicts: Map<Natural, Verdict>, outcome: Outcome) -> Bool {
+// Whether the candidates are final: none has a better cause to come, and no winner lacks a bill.
+spec fn are_fair_bills(range: Run, reports: [Report], bills: Map<Natural, Bill>) -> Bool {
+  are_candidates(range, reports, bills)
+    and (every _, bill in bills { has_best_cause(reports, bill.call) })
+    and every number: Natural {
+      if range.has(number) and has_winner(reports, number) { bills.has(number) }
+    }
+}
+
+spec fn is_settled(range: Run, reports: [Report], settled: Settlement) -> Bool {
+  are_fair_bills(range, reports, settled.bills) and every number: Natural {
+    settled.given.has(number) == (range.has(number) and is_given(reports, number))
+  }
+}
+
+// ---- Outcomes ----
+
+// Whether the given numbers rise within the range, and each bill is under its own number.
+spec fn is_well_formed(range: Run, settled: Settlement) -> Bool {
+  Settlement { given, bills } = settled
+  (every number in given { range.has(number) })
+    and (every j in 0..given.size {
+      every i in 0..j { given[i] < given[j] }
+    })
+    and every number, bill in bills { bill.call.sequence == number }
+}
+
+spec fn follows_from(range: Run, settled: Settlement, outcome: Outcome) -> Bool {
   match outcome {
-    :billed(bill) => verdicts.get(bill.call.sequence) == :billed(bill)
-    :disputed(number) => verdicts.get(number) == :disputed
+    :billed(bill) => settled.bills.get(bill.call.sequence) == bill
+    :disputed(number) => settled.given.has(number) and not settled.bills.has(number)
     :missing(run) => range.has(run.first)
       and range.has(run.last)
-      and every number, _ in verdicts { not run.has(number) }
+      and every number in settled.given { not run.has(number) }
   }
 }
 
 proof fn outcomes_are_fair(
   range: Run,
   reports: [Report],
-  verdicts: Map<Natural, Verdict>,
+  settled: Settlement,
   outcomes: [Outcome],
 ) {
-  require is_settled(range, reports, verdicts)
-  require every outcome in outcomes { follows_from(range, verdicts, outcome) }
+  require is_settled(range, reports, settled)
+  require every outcome in outcomes { follows_from(range, settled, outcome) }
   claim every outcome in outcomes { is_fair_outcome(reports, outcome) }
   claim every outcome in outcomes {
     if outcome is :billed(bill) { not loses_cause(reports, bill.call) }
@@ -105,19 +119,13 @@ proof fn same_version_fares_alike(reports: [Report], a: Call, b: Call) {
   claim wins(reports, a) == wins(reports, b)
 }
 
-proof fn fate_is_fair(
-  range: Run,
-  reports: [Report],
-  verdicts: Map<Natural, Verdict>,
-  i: Size,
-  j: Size,
-) {
-  require is_settled(range, reports, verdicts)
+proof fn fate_is_fair(range: Run, reports: [Report], bills: Map<Natural, Bill>, i: Size, j: Size) {
+  require are_fair_bills(range, reports, bills)
   require i < reports.size, j < reports[i].pieces.size, is_in_order(reports[i].pieces)
-  claim is_fair_fate(range, reports, i, j, fate(verdicts, i, reports[i].pieces[j]))
+  claim is_fair_fate(range, reports, i, j, fate(range, bills, i, reports[i].pieces[j]))
 
   :call(call) = reports[i].pieces[j].content else return
-  if verdicts.get(call.sequence) is some(:billed(bill)) {
+  if bills.get(call.sequence) is some(bill) {
     prove wins(reports, bill.call) and is_first_appearance(reports, bill)
     prove has_winner(reports, call.sequence)
     if is_same_version(bill.call, call) { same_version_fares_alike(reports, bill.call, call) }

@@ -10,19 +10,15 @@ fn version_of(call: Call) -> Version {
   Version { calling, called, start_time, seconds }
 }
 
-// Returns the lead on each number in the range that any copy gives. It has no winner in a tie.
-fn leading_versions(range: Run, reports: [Report]) -> Map<Natural, Lead<Version>> {
-  claim every number: Natural {
-    result.has(number) == (range.has(number) and is_given(reports, number))
-  }
+// The lead on each number in the range that any copy gives. Versions that tie leave it no winner.
+type Leads = Map<Natural, Lead<Version>>
 
-  claim every call: Call {
-    if result.get(call.sequence) is some(lead) {
-      wins(reports, call) == (lead.winner == version_of(call))
-    }
-  }
+inline fn is_winning(leads: Leads, call: Call) -> Bool {
+  leads.get(call.sequence) is some(lead) and lead.winner == version_of(call)
+}
 
-  claim every number, lead in result { (lead.winner is not none) == has_winner(reports, number) }
+fn leading_versions(range: Run, reports: [Report]) -> Leads {
+  claim are_leads(range, reports, result)
 
   versions = poll_versions(range, reports)
   prove every vote: Vote<Version> { version_vote(call_for(vote)) == vote }
