@@ -2,15 +2,24 @@
 
 part of salvager
 
+// Whether each piece has some bytes, and they all come before those of any later piece.
+spec fn is_in_order(pieces: [Piece]) -> Bool {
+  every j in 0..pieces.size {
+    every i in 0..j { pieces[i].start < pieces[i].end <= pieces[j].start }
+  }
+}
+
+proof fn tiling_is_in_order(pieces: [Piece], end: Int) {
+  require is_tiling(pieces, end)
+  claim is_in_order(pieces)
+}
+
 proof fn padding_is_one_run(batch: [u8], pieces: [Piece]) {
   require is_tiling(pieces, batch.size), every piece in pieces { holds_its_content(batch, piece) }
   claim has_padding_between_records(batch, pieces)
 
   // The piece after the first record begins blank, so it's padding, and runs up to the second.
-  prove every j in 0..pieces.size {
-    every i in 0..j { pieces[i].end <= pieces[j].start }
-  }
-
+  tiling_is_in_order(pieces, batch.size)
   prove every piece in pieces {
     (piece.content is :padding) == is_blank_at(batch, piece.start)
   }

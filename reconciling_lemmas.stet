@@ -102,17 +102,6 @@ proof fn outcomes_are_fair(
 
 // ---- Fates ----
 
-spec fn is_in_order(pieces: [Piece]) -> Bool {
-  every j in 0..pieces.size {
-    every i in 0..j { pieces[i].start < pieces[j].start }
-  }
-}
-
-proof fn tiling_is_in_order(pieces: [Piece], end: Int) {
-  require is_tiling(pieces, end)
-  claim is_in_order(pieces)
-}
-
 proof fn same_version_fares_alike(reports: [Report], a: Call, b: Call) {
   require is_same_version(a, b)
   claim copies_with(reports, a) == copies_with(reports, b)
@@ -134,29 +123,25 @@ proof fn fate_is_fair(range: Run, reports: [Report], bills: Map<Natural, Bill>, 
 
 // ---- The order of the copies ----
 
-spec fn appears(reports: [Report], call: Call) -> Bool {
+// What's left of `is_first_appearance` when the copies may be in any order.
+spec fn bill_appears(reports: [Report], outcome: Outcome) -> Bool {
+  :billed(bill) = outcome else return true
   any report in reports {
-    any piece in report.pieces { piece.content == :call(call) }
+    any piece in report.pieces { piece.content == :call(bill.call) }
   }
 }
 
 proof fn bills_appear(reports: [Report], outcomes: [Outcome]) {
   require every outcome in outcomes { is_fair_outcome(reports, outcome) }
-  claim every outcome in outcomes {
-    if outcome is :billed(bill) { appears(reports, bill.call) }
-  }
+  claim every outcome in outcomes { bill_appears(reports, outcome) }
 }
 
 // All that the claims on `reconcile` say about its outcomes, apart from which appearance is billed.
 spec fn are_right(first: Int, last: Int, reports: [Report], outcomes: [Outcome]) -> Bool {
   is_rising(outcomes) and spans(outcomes, first, last) and every outcome in outcomes {
-    last_number(outcome) <= last and match outcome {
-      :billed(bill) => wins(reports, bill.call)
-        and has_best_cause(reports, bill.call)
-        and appears(reports, bill.call)
-      :disputed(number) => is_given(reports, number) and not has_winner(reports, number)
-      :missing(run) => every number in run.first..=run.last { not is_given(reports, number) }
-    }
+    last_number(outcome) <= last
+      and follows_the_votes(reports, outcome)
+      and bill_appears(reports, outcome)
   }
 }
 

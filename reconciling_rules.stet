@@ -154,14 +154,18 @@ spec fn is_first_appearance(reports: [Report], bill: Bill) -> Bool {
     }
 }
 
-spec fn is_fair_outcome(reports: [Report], outcome: Outcome) -> Bool {
+// What the votes decide, which is all but the choice among records that are alike.
+spec fn follows_the_votes(reports: [Report], outcome: Outcome) -> Bool {
   match outcome {
-    :billed(bill) => wins(reports, bill.call)
-      and has_best_cause(reports, bill.call)
-      and is_first_appearance(reports, bill)
+    :billed(bill) => wins(reports, bill.call) and has_best_cause(reports, bill.call)
     :disputed(number) => is_given(reports, number) and not has_winner(reports, number)
     :missing(run) => every number in run.first..=run.last { not is_given(reports, number) }
   }
+}
+
+spec fn is_fair_outcome(reports: [Report], outcome: Outcome) -> Bool {
+  follows_the_votes(reports, outcome)
+    and if outcome is :billed(bill) { is_first_appearance(reports, bill) } else { true }
 }
 
 // Whether this is the fate of one piece of one copy.
