@@ -42,21 +42,3 @@ proof fn no_call_is_lost(batch: [u8], pieces: [Piece], at: Int) {
     prove ends_batch(batch, pieces[..first], pieces[first].start)
   }
 }
-
-// A gap is what comes before a believable record, or after the trailer: padding and then damage,
-// which may be a byte each. This is the most pieces that are left of one at `at`.
-spec fn gap_pieces(batch: [u8], at: Int, stage: Stage) -> Int {
-  if at == batch.size { return 0 }
-  if is_blank_at(batch, at) { return 2 }
-  Int(stage is :closed or not layout.is_believable(batch, at))
-}
-
-// A call is long enough to pay for the gap after it, and a stray takes its gap in. That leaves the
-// gaps at the start, after the header and after the trailer.
-spec fn free_gaps(stage: Stage) -> Int {
-  match stage {
-    :no_header_yet => 1
-    :has_header => 2
-    :closed => 3
-  }
-}

@@ -31,9 +31,6 @@ const last_vendor_tag: u8 = 0x9E
 // length of another record.
 const max_vendor_field_size = 255
 
-// A call takes more than its own tag and length, and its timing group.
-pub const min_call_size = 22
-
 // Why some bytes couldn't be billed from.
 pub type Problem =
   | not_a_record
@@ -146,8 +143,7 @@ pub fn parse(batch: [u8], start: Size) -> Parsed fails Problem {
       and layout.spells_record(batch, start, result.record)
   }
 
-  claim if succeeds { start + 8 <= result.required_end <= result.end <= batch.size }
-  claim if succeeds and result.record is :call(_) { result.required_end - start >= min_call_size }
+  claim if succeeds { start < result.required_end <= result.end <= batch.size }
   claim if succeeds and result.record is :call(call) {
     layout.has_duration(batch, start, result.required_end, call.seconds)
   }

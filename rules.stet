@@ -112,14 +112,6 @@ spec fn can_follow(batch: [u8], earlier: [Piece], piece: Piece) -> Bool {
   }
 }
 
-spec fn has_room(piece: Piece) -> Bool {
-  match piece.content {
-    :call(_) => piece.end - piece.start >= records.min_call_size
-    :header(_) | :trailer(_) => piece.end - piece.start >= 8
-    :padding | :damaged(_) => true
-  }
-}
-
 spec fn billed_seconds(piece: Piece) -> Int {
   if piece.content is :call(call) { call.seconds } else { 0 }
 }

@@ -1,7 +1,7 @@
 // Splits a batch of call records into what can be billed and what can't. The library's other job,
 // reconciling the copies of a batch, is in reconciling.stet.
 
-part rules, lemmas
+part rules, lemmas, piece_bound
 part reconciling, reconciling_rules, reconciling_lemmas
 part reconciling/versions, reconciling/causes, reconciling/trailers
 part reconciling/bills, reconciling/fates, reconciling/outcomes, reconciling/requests
@@ -44,6 +44,7 @@ pub data Report {
 // Reads a batch. Any bytes are accepted, and the report keeps no pointer into them.
 export fn salvage(batch: [u8]) -> Report {
   claim terminates
+  claim never panics
 
   // **Every byte** is in exactly one piece, and the pieces are in order.
   claim every at in 0..batch.size {
@@ -81,11 +82,12 @@ export fn salvage(batch: [u8]) -> Report {
   claim result.found.seconds == result.pieces.sum(billed_seconds)
   claim is_fair_comparison(result.comparison, result.pieces, result.found)
 
-  // **Memory.** The limit in README.md is worked out from this one.
+  // **Memory.** The limit in README.md is worked out from this one. piece_bound.stet says why.
   claim result.pieces.size <= batch.size / 8 + 6
 
   (pieces, found) = split(batch)
   proof padding_is_one_run(batch, pieces)
+  proof pieces_are_few(batch, pieces)
   prove every at in 0..batch.size { keeps_call(batch, pieces, at) } by {
     no_call_is_lost(batch, pieces, at)
   }
@@ -111,7 +113,6 @@ fn split(batch: [u8]) -> (List<Piece>, Totals) {
   claim result.0.count(piece => piece.content is :trailer(_)) <= 1
   claim result.1.calls == result.0.count(piece => piece.content is :call(_))
   claim result.1.seconds == result.0.sum(billed_seconds)
-  claim result.0.size <= batch.size / 8 + 6
 
   var pieces = List<Piece>(), at: Size = 0
   var stage = Stage.no_header_yet, found = Totals { calls: 0, seconds: 0 }
@@ -132,9 +133,6 @@ fn split(batch: [u8]) -> (List<Piece>, Totals) {
     invariant pieces.count(each => each.content is :trailer(_)) == Int(stage is :closed)
     invariant stage is :closed
       or pieces.count(each => each.content is :header(_)) == Int(stage is :has_header)
-
-    // Each piece is paid for with 8 bytes, apart from the gaps that the stage allows for.
-    invariant 8 * pieces.size + 7 * gap_pieces(batch, at, stage) <= at + 14 * free_gaps(stage)
 
     piece = next_piece(batch, at, stage, found)
     prove can_follow(batch, pieces, piece)
@@ -184,7 +182,7 @@ fn batch_goes_on(batch: [u8], start: Size) -> Bool {
 
 fn piece_at(batch: [u8], start: Size) -> Piece {
   require start < batch.size
-  claim result.start == start and start < result.end <= batch.size and has_room(result)
+  claim result.start == start and start < result.end <= batch.size
   claim holds_its_content(batch, result)
     and hides_no_record(batch, result)
     and not is_outside(result)

@@ -19,6 +19,22 @@ test "a clean batch is split into its records and padding" {
 
 test "an empty batch has no pieces" { expect salvage([]).pieces.is_empty() }
 
+const shortest_header = hex("E1 06 80 01 07 81 01 05")
+
+test "the shortest record and the shortest call have the sizes that the bound on pieces gives" {
+  parties = hex("A3 06 84 01 F1 85 01 F2")
+  timing = hex("A6 12 87 0A 20 27 01 06 09 30 15 2B 01 00 88 04 00 00 10 0C")
+  shortest_call = element(0xE2, hex("82 01 01") + parties + timing)
+  expect outline_parts([shortest_header, shortest_call]) == "header, call 1"
+  expect shortest_header.size == min_record_size and shortest_call.size == min_call_size
+}
+
+test "padding and damage around a header and a trailer reach the bound on pieces" {
+  gap = hex("00 42")
+  batch = concat([gap, shortest_header, gap, trailer_bytes(0, 0), gap])
+  expect salvage(batch).pieces.size == batch.size / 8 + 6
+}
+
 test "one bad length costs one call" {
   expect outline_parts([call(1), with_byte(call(2), 1, 0x7F), call(3)])
     == "call 1, the call record has a bad length or is cut short, call 3"
