@@ -49,6 +49,7 @@ proof fn paid_up_to(batch: [u8], pieces: [Piece], i: Int) {
   if is_record(pieces[i]) or is_stray(pieces[i]) {
     record_is_long_enough(batch, pieces[i])
   } else if i > 0 {
+    // A piece of a gap was paid for before the gap began.
     gap_runs_out(batch, pieces, i)
   }
 }
@@ -84,8 +85,6 @@ proof fn record_is_long_enough(batch: [u8], piece: Piece) {
   require is_record(piece) or is_stray(piece)
   claim piece.end - piece.start >= min_record_size
   claim if piece.content is :call(_) { piece.end - piece.start >= min_call_size }
-
-  prove layout.is_believable(batch, piece.start)
 
   layout_has_least_sizes(batch, piece.start)
 }
