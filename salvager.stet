@@ -6,7 +6,7 @@ part reconciling, reconciling_rules, reconciling_lemmas
 part reconciling/versions, reconciling/causes, reconciling/trailers
 part reconciling/bills, reconciling/fates, reconciling/outcomes, reconciling/requests
 
-// A panic would abort the loader. This covers the modules that are imported too.
+// A panic would abort the program that calls the library. This covers the imported modules too.
 must not panic
 
 import ./ber { Natural }

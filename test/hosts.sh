@@ -1,6 +1,6 @@
 #!/bin/sh
-# Builds the library and the C loader, and tests them and the examples in README.md. It runs in the
-# package's folder.
+# Builds the library and the sample loader, and tests them and the examples in README.md. It runs in
+# the package's folder.
 set -eu
 
 stet build --lib c salvager.stet -o dist/c

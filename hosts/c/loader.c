@@ -1,5 +1,5 @@
-// A small loader, which prints what the library finds in a batch file, or in several copies of one.
-// A real one would price the calls. It exits with 0 for a clean batch, 1 for one that needs
+// The sample loader, which prints what the library finds in a batch file, or in several copies of
+// one. A real one would price the calls. It exits with 0 for a clean batch, 1 for one that needs
 // attention, and 2 if it can't tell.
 #include "salvager.h"
 

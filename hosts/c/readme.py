@@ -30,7 +30,7 @@ LOAD_AS_COPIES = """
 bool load(const uint8_t *bytes, size_t size) {
   (void)size;
   salvager_Bytes copies[] = {COPIES};
-  return merge(RANGE, (salvager_BytesSlice){copies, sizeof copies / sizeof *copies});
+  return load_copies(RANGE, (salvager_BytesSlice){copies, sizeof copies / sizeof *copies});
 }
 """
 
